@@ -1,0 +1,106 @@
+// Reads captured terminal output as a series of commands, by the grammar of ECMA-48.
+//
+// A terminal carries on with a sequence whatever comes in the middle of it. Here a byte that can't
+// belong ends the sequence and is read afresh, so a program that's killed partway through one
+// doesn't take the next lines of the log with it.
+
+import ./printable { Printable }
+
+pub type Erasure = to_end | through_cursor | whole_line
+
+pub type Command =
+  | print(Printable)
+  | set_style([u8])
+  | newline
+  | carriage_return
+  | backspace
+  | tab
+  | up(Size)
+  | up_to_line_start(Size)
+  | erase(Erasure)
+  | discard
+
+const bell: u8 = 0x07
+const escape: u8 = 0x1b
+
+const controls = ascii_set_where(byte => byte < ' ')
+const intermediates = ascii_set_where(byte => byte is 0x20..=0x2f)
+const parameters_and_intermediates = ascii_set_where(byte => byte is 0x20..=0x3f)
+const numeric_parameters = ascii_set("0123456789;:")
+const string_enders = ascii_set("\u{7}\n\u{18}\u{1a}\u{1b}")
+
+// Returns the first command in `input`, and the number of bytes that it takes up.
+pub fn first_command(input: [u8]) -> (Command, Int) {
+  require input.size > 0
+  claim 1 <= result.1 <= input.size
+
+  text_size = input.find_in_or_end(controls)
+  if text_size > 0 { return (:print(Printable.of(input[..text_size])), text_size) }
+
+  match input[0] {
+    '\n' => (:newline, 1)
+    '\r' => (:carriage_return, 1)
+    0x08 => (:backspace, 1)
+    '\t' => (:tab, 1)
+    commands.escape => escape_sequence(input)
+    else => (:discard, 1)
+  }
+}
+
+fn escape_sequence(input: [u8]) -> (Command, Int) {
+  require input.size > 0
+  claim 1 <= result.1 <= input.size
+
+  match input.get(1) {
+    some('[') => control_sequence(input)
+    some(']' | 'P' | 'X' | '^' | '_') => (:discard, control_string_size(input))
+    some('M') => (:up(1), 2)
+    else => {
+      end = input.skip(1, intermediates)
+      (:discard, if input.get(end) is some('0'..='~') { end + 1 } else { end })
+    }
+  }
+}
+
+// Reads `ESC [`, its parameters, and the final byte that says what to do.
+fn control_sequence(input: [u8]) -> (Command, Int) {
+  require input.size >= 2
+  claim 2 <= result.1 <= input.size
+
+  end = input.skip(2, parameters_and_intermediates)
+  if end == input.size or input[end] is not '@'..='~' { return (:discard, end) }
+
+  // Any other byte makes it a different control, as `ESC[>4;2m` is a keyboard setting.
+  if input.skip(2, numeric_parameters) != end { return (:discard, end + 1) }
+  (control_function(input[end], input[2..end]), end + 1)
+}
+
+fn control_function(final: u8, parameters: [u8]) -> Command {
+  if final == 'm' { return :set_style(parameters) }
+
+  count = number(parameters.cut(';').0) else return :discard
+  match (final, count) {
+    ('A', _) => :up(max(count, 1))
+    ('F', _) => :up_to_line_start(max(count, 1))
+    ('G', 0 | 1) => :carriage_return
+    ('K', 0) => :erase(:to_end)
+    ('K', 1) => :erase(:through_cursor)
+    ('K', 2) => :erase(:whole_line)
+    else => :discard
+  }
+}
+
+// Reads one parameter. An empty one means 0, and a huge one means more than any log has lines.
+pub fn number(parameter: [u8]) -> Size? {
+  if parameter.is_empty() { 0 } else { parameter.parse_size_clamped() }
+}
+
+// Measures a string such as a window's title or a link's address. If it ends with `ESC \`, that's
+// left to be discarded as a sequence of its own.
+fn control_string_size(input: [u8]) -> Int {
+  require input.size >= 2
+  claim 2 <= result <= input.size
+
+  end = 2 + input[2..].find_in_or_end(string_enders)
+  if input.get(end) == bell { end + 1 } else { end }
+}

@@ -1,0 +1,63 @@
+test "text runs up to the next control" {
+  expect first_command("héllo\nx") == (:print(Printable.of("héllo")), 6)
+}
+
+test first_command {
+  "\r\n"              => (:carriage_return, 1)
+  "\n"                => (:newline, 1)
+  "\u{8}"             => (:backspace, 1)
+  "\t"                => (:tab, 1)
+  "\u{1b}[Ax"         => (:up(1), 3)
+  "\u{1b}[0A"         => (:up(1), 4)
+  "\u{1b}[12;3A"      => (:up(12), 7)
+  "\u{1b}Mx"          => (:up(1), 2)
+  "\u{1b}[F"          => (:up_to_line_start(1), 3)
+  "\u{1b}[2F"         => (:up_to_line_start(2), 4)
+  "\u{1b}[G"          => (:carriage_return, 3)
+  "\u{1b}[1G"         => (:carriage_return, 4)
+  "\u{1b}[K"          => (:erase(:to_end), 3)
+  "\u{1b}[1K"         => (:erase(:through_cursor), 4)
+  "\u{1b}[2K"         => (:erase(:whole_line), 4)
+  "\u{1b}[1;38:5:9mx" => (:set_style("1;38:5:9"), 11)
+}
+
+test "a count too large for an Int is still a move up" {
+  expect first_command("\u{1b}[99999999999999999999999A").0 is :up(count) and count > 1 << 48
+}
+
+test "other controls are discarded whole" {
+  control = each(
+    "\u{0}",
+    "\u{7}",
+    "\u{c}",
+    "\u{1b}c",
+    "\u{1b}7",
+    "\u{1b}(B",
+    "\u{1b}\\",
+    "\u{1b}[2J",
+    "\u{1b}[3B",
+    "\u{1b}[9C",
+    "\u{1b}[2G",
+    "\u{1b}[1;1H",
+    "\u{1b}[3K",
+    "\u{1b}[1:2A",
+    "\u{1b}[?25l",
+    "\u{1b}[?2K",
+    "\u{1b}[>4;2m",
+    "\u{1b}[1 A",
+    "\u{1b}[200~",
+    "\u{1b}[@",
+    "\u{1b}]0;títle\u{7}",
+  )
+  expect first_command("{control}after") == (:discard, control.size)
+}
+
+test "a control string runs up to its terminator" {
+  string = "\u{1b}{each("]", "P", "X", "^", "_")}8;;http://example.com"
+  expect first_command("{string}{each("\u{1b}\\", "\u{18}", "\u{1a}")}x") == (:discard, string.size)
+}
+
+test "a sequence that's cut off takes nothing with it" {
+  start = each("\u{1b}", "\u{1b}(", "\u{1b}[", "\u{1b}[38;5", "\u{1b}]0;title")
+  expect first_command("{start}{each("", "\nnext", "\u{1b}[0m")}") == (:discard, start.size)
+}

@@ -1,0 +1,22 @@
+// Text that has no control characters. All that a log shows passes through this type.
+
+pub type Printable { pub readonly text: Text = "" }
+
+// Decodes the bytes as UTF-8, with U+FFFD for what's invalid, and leaves out the controls.
+pub fn Printable.of(bytes: [u8]) -> Printable {
+  text = bytes.utf8_lossy()
+  if text.bytes.all(byte => ' ' <= byte <= '~') { return Printable { text } }
+
+  var kept = Printable {}
+  for char in text.chars { kept.add_unless_control(char) }
+  kept
+}
+
+// The marks that reorder text count as controls, since they can make a line read as another.
+fn Printable.add_unless_control(edit self, char: Char) {
+  if not char.is_unsafe_to_print() { @text.push_char(char) }
+}
+
+expect Printable.of("café 世界").text == "café 世界"
+expect Printable.of("a\u{7f}b\u{9b}c\u{202e}d\u{2028}").text == "abcd"
+expect Printable.of(['a', 0x9b, 'b', 0xe4, 0xb8]).text == "a\u{fffd}b\u{fffd}"

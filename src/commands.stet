@@ -21,7 +21,6 @@ pub type Command =
   | discard
 
 const bell: u8 = 0x07
-const escape: u8 = 0x1b
 
 const controls = ascii_set_where(byte => byte < ' ')
 const intermediates = ascii_set_where(byte => byte is 0x20..=0x2f)
@@ -42,7 +41,7 @@ pub fn first_command(input: [u8]) -> (Command, Int) {
     '\r' => (:carriage_return, 1)
     0x08 => (:backspace, 1)
     '\t' => (:tab, 1)
-    commands.escape => escape_sequence(input)
+    0x1b => escape_sequence(input)
     else => (:discard, 1)
   }
 }

@@ -1,0 +1,41 @@
+// Ranges and sets of a line's columns, which count from 0.
+
+// The columns from `start` up to but not including `end`.
+pub data Columns { start: Size, end: Size }
+
+pub const all_columns = Columns { start: 0, end: 1 << 56 }
+pub const no_columns = Columns { start: 0, end: 0 }
+
+pub fn Columns.contains(self, other: Columns) -> Bool {
+  @start <= other.start and other.end <= @end
+}
+
+pub fn Columns.overlap(self, other: Columns) -> Columns {
+  Columns { start: max(@start, other.start), end: min(@end, other.end) }
+}
+
+// A set that's made to be reused. Clearing it costs only as much as filling it did, so one
+// character in the millionth column of every line doesn't cost a million steps a line.
+pub type ColumnSet { is_member: List<Bool> = [], added: List<Columns> = [] }
+
+pub fn ColumnSet.new() -> ColumnSet { ColumnSet {} }
+
+pub fn ColumnSet.add(edit self, columns: Columns) {
+  @is_member.grow_to(columns.end, false)
+  for column in columns.start..columns.end { @is_member[column] = true }
+  @added.push(columns)
+}
+
+pub fn ColumnSet.has_any(self, columns: Columns) -> Bool {
+  for column in columns.start..min(columns.end, @is_member.size) {
+    if @is_member[column] { return true }
+  }
+
+  false
+}
+
+pub fn ColumnSet.clear(edit self) {
+  while @added.pop() is some(columns) {
+    for column in columns.start..columns.end { @is_member[column] = false }
+  }
+}

@@ -1,0 +1,24 @@
+// A finished line of the log.
+
+import ./printable { Printable }
+import ./style { Style }
+
+// Some text in one style. It's valid UTF-8, isn't empty, and has no control characters.
+pub data Span { text: Text, style: Style }
+
+pub type Line { pub readonly spans: List<Span> = [] }
+
+pub fn Line.new() -> Line { Line {} }
+
+pub fn Line.add(edit self, take more: Printable, style: Style) {
+  if more.text.is_empty() { return }
+
+  if @spans.size > 0 and @spans[@spans.size - 1].style == style {
+    @spans[@spans.size - 1].text.add(more.text)
+  } else {
+    @spans.push(Span { text: more.text, style })
+  }
+}
+
+// The bytes that this line counts for against the caller's limit: its text, and one for its end.
+pub fn Line.size(self) -> Int { @spans.sum(span => span.text.size) + 1 }

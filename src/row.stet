@@ -1,0 +1,116 @@
+// One row of the terminal, while the log is still being read.
+//
+// A row keeps the strokes of text that were written on it, and not a cell for each column, so blank
+// columns take no memory and an erasure takes one step. A character shows in the end unless
+// something later wrote on or erased one of its columns.
+
+import unicode
+import ./columns { ColumnSet, Columns, all_columns }
+import ./line { Line }
+import ./printable { Printable }
+import ./style { Style, plain }
+
+type Stroke {
+  columns: Columns,
+  text: Printable,
+  style: Style,
+  // What was spared by the erasures between this stroke and the next. They apply to all the earlier
+  // strokes too.
+  spared: Columns = all_columns,
+}
+
+pub type Row { strokes: List<Stroke> = [] }
+
+// Writes text at a column, and returns the column after it.
+pub fn Row.write(edit self, column: Size, take text: Printable, style: Style) -> Size {
+  (marks, rest) = unicode.split_prefix_where(text.text, char => unicode.char_width(char) == 0)
+  if not marks.is_empty() {
+    @add_marks(column, Printable.of(marks))
+    text = Printable.of(rest)
+  }
+
+  end = column + text.width()
+  if end > column {
+    @strokes.push(Stroke { columns: Columns { start: column, end }, text, style })
+  }
+
+  end
+}
+
+// An accent can be parted from its letter by a control, as when grep highlights just the letter.
+fn Row.add_marks(edit self, column: Size, marks: Printable) {
+  edit last = @strokes.last() else return
+  if last.columns.end == column { last.text.add(marks) }
+}
+
+pub fn Row.erase_all_but(edit self, spared: Columns) {
+  edit last = @strokes.last() else return
+  last.spared = last.spared.overlap(spared)
+}
+
+// Drops all that no longer shows. That leaves strokes that don't overlap, from left to right.
+pub fn Row.settle(edit self, edit covered: ColumnSet) {
+  var visible = List<Stroke>(), spared = all_columns
+  while @strokes.pop() is some(stroke) {
+    columns = stroke.columns
+    spared = spared.overlap(stroke.spared)
+    if shows(columns, spared, covered) {
+      visible.push(Stroke { ..stroke, spared: all_columns })
+    } else {
+      visible.append(stroke.visible_parts(spared, covered))
+    }
+
+    covered.add(columns)
+  }
+
+  covered.clear()
+  visible.sort_by(stroke => stroke.columns.start)
+  @strokes = visible
+}
+
+fn shows(columns: Columns, spared: Columns, covered: ColumnSet) -> Bool {
+  spared.contains(columns) and not covered.has_any(columns)
+}
+
+fn Stroke.visible_parts(self, spared: Columns, covered: ColumnSet) -> List<Stroke> {
+  var parts = List<Stroke>(), column = @columns.start, is_showing = false
+  for char in @text.text.chars {
+    columns = Columns { start: column, end: column + unicode.char_width(char) }
+    column = columns.end
+
+    // A mark has no width, and goes the same way as the character before it.
+    if columns.end > columns.start {
+      was_showing = is_showing
+      is_showing = shows(columns, spared, covered)
+      if is_showing and not was_showing {
+        parts.push(Stroke { columns, text: Printable(), style: @style })
+      }
+    }
+
+    if is_showing and edit parts.last() is some(part) {
+      part.text.add_unless_control(char)
+      part.columns.end = columns.end
+    }
+  }
+
+  parts
+}
+
+// Returns the row as a line, with spaces for its gaps, or none if that would take over `room`
+// bytes.
+pub fn Row.into_line(take self, room: Int, edit covered: ColumnSet) -> Line? {
+  @settle(edit covered)
+
+  var line = Line(), column = 0, size = 1
+  for stroke in take @strokes {
+    gap = Size.of(stroke.columns.start - column) else panic("settled strokes don't overlap")
+    size += gap + stroke.text.text.size
+    if size > room { return none }
+
+    line.add(Printable.spaces(gap), plain)
+    line.add(stroke.text, stroke.style)
+    column = stroke.columns.end
+  }
+
+  if size > room { none } else { line }
+}

@@ -1,0 +1,57 @@
+import ./line { Span }
+
+const bold = Style { is_bold: true }
+
+fn row_of(writes: [(Size, Str)]) -> Row {
+  var row = Row {}
+  for (column, text) in writes { _ = row.write(column, Printable.of(text), plain) }
+  row
+}
+
+fn line_of(row: Row, room: Int = 100) -> Line? {
+  var covered = ColumnSet()
+  row.into_line(room, edit covered)
+}
+
+fn text_of(row: Row) -> Text? { (try line_of(row)).spans.map(span => span.text).join("") }
+
+test "later text covers earlier text, and gaps are spaces" {
+  expect text_of(row_of([(0, "abcdef"), (2, "XY"), (8, "z"), (3, "!")])) == "abX!ef  z"
+}
+
+test "neighbors in the same style are one span, and a gap has no style" {
+  var row = Row {}
+  for column in [3, 0, 2] { _ = row.write(column, Printable.of("x"), bold) }
+  expect line_of(row)?.spans == [
+    Span { text: "x", style: bold },
+    Span { text: " ", style: plain },
+    Span { text: "xx", style: bold },
+  ]
+}
+
+test "an erasure takes only what was written before it" {
+  var row = row_of([(0, "abc"), (3, "def")])
+  row.erase_all_but(Columns { start: 1, end: 4 })
+  _ = row.write(5, Printable.of("z"), plain)
+  expect text_of(row) == " bcd z"
+}
+
+test "a wide character goes if either half is covered" {
+  expect text_of(row_of([(0, "世界!"), (1, "x")])) == " x界!"
+  expect text_of(row_of([(0, "世界!"), (2, "x")])) == "世x !"
+  expect text_of(row_of([(0, "ab"), (0, "世"), (1, "x")])) == " x"
+}
+
+test "an accent stays or goes with its letter" {
+  expect text_of(row_of([(0, "e\u{301}a\u{300}"), (0, "x")])) == "xa\u{300}"
+  expect text_of(row_of([(0, "e"), (1, "\u{301}a")])) == "e\u{301}a"
+  expect text_of(row_of([(0, "e"), (1, "\u{301}a"), (0, "x")])) == "xa"
+  expect text_of(row_of([(0, "\u{301}"), (2, "\u{301}a")])) == "  a"
+}
+
+test "a line needs room for its bytes, its gaps and its end" {
+  expect line_of(row_of([(3, "é")]), 6)?.size() == 6
+  expect line_of(row_of([(3, "é")]), 5) is none
+  expect line_of(Row {}, 1)?.size() == 1
+  expect line_of(Row {}, 0) is none
+}

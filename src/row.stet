@@ -21,6 +21,8 @@ type Stroke {
 
 pub type Row { strokes: List<Stroke> = [] }
 
+pub fn Row.new() -> Row { Row {} }
+
 // Writes text at a column, and returns the column after it.
 pub fn Row.write(edit self, column: Size, take text: Printable, style: Style) -> Size {
   (marks, rest) = unicode.split_prefix_where(text.text, char => unicode.char_width(char) == 0)
@@ -49,7 +51,7 @@ pub fn Row.erase_all_but(edit self, spared: Columns) {
 }
 
 // Drops all that no longer shows. That leaves strokes that don't overlap, from left to right.
-pub fn Row.settle(edit self, edit covered: ColumnSet) {
+fn Row.settle(edit self, edit covered: ColumnSet) {
   var visible = List<Stroke>(), spared = all_columns
   while @strokes.pop() is some(stroke) {
     columns = stroke.columns
@@ -94,6 +96,11 @@ fn Stroke.visible_parts(self, spared: Columns, covered: ColumnSet) -> List<Strok
   }
 
   parts
+}
+
+pub fn Row.is_empty(edit self, edit covered: ColumnSet) -> Bool {
+  @settle(edit covered)
+  @strokes.is_empty()
 }
 
 // Returns the row as a line, with spaces for its gaps, or none if that would take over `room`

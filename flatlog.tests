@@ -1,0 +1,91 @@
+import ./src/style { Style, plain }
+
+const csi = "\u{1b}["
+const no_limit = u64.max_value()
+const red = Style { foreground: :palette(1) }
+
+fn Log.text(self) -> Text {
+  @lines.map(line => line.spans.map(span => span.text).join("") + "\n").join("")
+}
+
+fn flat(captured: Str) -> Text { flatten(captured, no_limit).text() }
+
+test "lines end at a newline or at the end of the log" {
+  expect flat("") == ""
+  expect flat("\n") == "\n"
+  expect flat("a\n\nb") == "a\n\nb\n"
+  expect flat("a\r\nb\r\n{csi}0m") == "a\nb\n"
+}
+
+test "a carriage return or a backspace overwrites, and erases nothing by itself" {
+  expect flat(" 10%\r 55%\r100%\n") == "100%\n"
+  expect flat("downloading\rdone\r") == "doneloading\n"
+  expect flat("wait |\u{8}/\u{8}-\u{8}") == "wait -\n"
+  expect flat("a\nb\u{8}\u{8}\u{8}c") == "a\nc\n"
+}
+
+test "a tab moves to the next of every eight columns" {
+  expect flat("ok\tpkg\n12345678\tx\t") == "ok      pkg\n12345678        x\n"
+  expect flat("0123456789\r\tx") == "01234567x9\n"
+}
+
+test "an erasure leaves the cursor where it is" {
+  at_c = "abcde\u{8}\u{8}\u{8}"
+  expect flat("{at_c}{csi}K") == "ab\n"
+  expect flat("{at_c}{csi}1K") == "   de\n"
+  expect flat("{at_c}{csi}2Kx") == "  x\n"
+}
+
+test "a move up keeps its column, and stops at the first line" {
+  expect flat("a\nb\nxyz{csi}2A!") == "a  !\nb\nxyz\n"
+  expect flat("a\nb\nxyz{csi}F!") == "a\n!\nxyz\n"
+  expect flat("a\nb{csi}99999999999999999999A!\nc") == "a!\nc\n"
+}
+
+test "a display of several bars ends in its last state" {
+  frames = [0, 50, 100].map(percent => "{csi}2Ka {percent}%\n{csi}2Kb {percent}%\n")
+  expect flat("start\n{frames.join("{csi}2A")}end\n") == "start\na 100%\nb 100%\nend\n"
+}
+
+test "a display that's cleared away leaves no empty lines at the end" {
+  expect flat("a\nb\nc\n{"{csi}A{csi}2K".repeat(3)}done\n") == "done\n"
+  expect flat("done\nBuilding 9/9\r{csi}K") == "done\n"
+}
+
+test "a style lasts across lines, and belongs to what was written last" {
+  log = flatten("a{csi}31mbc\nde\r{csi}mx", no_limit)
+  expect log.spans(0) == [Span { text: "a", style: plain }, Span { text: "bc", style: red }]
+  expect log.spans(1) == [Span { text: "x", style: plain }, Span { text: "e", style: red }]
+}
+
+test "other controls leave no trace" {
+  link = "\u{1b}]8;;http://example.com\u{1b}\\docs\u{1b}]8;;\u{1b}\\"
+  expect flat("see{csi}2J{csi}H{csi}?25l\u{7}\u{0} {link}{csi}5B{csi}5C!") == "see docs!\n"
+}
+
+test "the first lines that fit are kept, and the rest are counted" {
+  (max_bytes, kept, omitted) = each(
+    (0, "", 3),
+    (2, "", 3),
+    (3, "ab\n", 2),
+    (7, "ab\n", 2),
+    (8, "ab\ncdé\n", 1),
+    (9, "ab\ncdé\n\n", 0),
+  )
+  log = flatten("ab\ncdé\n\n", u64(max_bytes))
+  expect log.text() == kept and log.omitted_line_count() == omitted
+}
+
+test "what was redrawn or erased doesn't count against the limit" {
+  expect flatten("{"a long progress bar\r".repeat(1000)}{csi}Kok", 3).text() == "ok\n"
+}
+
+test "the gaps that cursor moves leave count against the limit" {
+  log = flatten("\n".repeat(1000) + "\t".repeat(1000) + "{csi}Ax".repeat(1000), 20_000)
+  expect log.text() == "{" ".repeat(8999)}x\n{" ".repeat(8998)}x\n"
+  expect log.line_count() == 2 and log.omitted_line_count() == 998
+}
+
+test "a line that isn't in the log is refused" {
+  expect flatten("a\nb\n", no_limit).spans(each(-1, 2)) fails BadRange { line_count: 2 }
+}

@@ -1,0 +1,80 @@
+// A terminal that's endlessly wide and tall, so nothing wraps or scrolls out of the cursor's reach.
+
+import ./columns { ColumnSet, Columns, all_columns, no_columns }
+import ./commands { Command, Erasure, first_command }
+import ./line { Line }
+import ./row { Row }
+import ./style { Style, plain }
+
+const tab_width = 8
+
+pub type Screen {
+  rows: List<Row> = [Row()],
+  // Where the cursor is.
+  row: Size = 0,
+  column: Size = 0,
+  style: Style = plain,
+  // Scratch space for the rows.
+  covered: ColumnSet = ColumnSet(),
+} where row < rows.size
+
+// Returns the screen as it is once all of the output has been sent to it.
+pub fn Screen.after(output: [u8]) -> Screen {
+  var screen = Screen {}, at = 0
+  while at < output.size {
+    (command, size) = first_command(output[at..])
+    screen.run(command)
+    at += size
+  }
+
+  screen
+}
+
+fn Screen.run(edit self, take command: Command) {
+  match take command {
+    :print(text) => @column = @rows[@row].write(@column, text, @style)
+    :set_style(parameters) => @style.apply(parameters)
+    :newline => {
+      // Output from a pipe has no carriage returns, so a newline does that job too.
+      if @row + 1 == @rows.size { @rows.push(Row()) }
+      (@row, @column) = (@row + 1, 0)
+    }
+    :carriage_return => @column = 0
+    :backspace => @column = max(@column - 1, 0)
+    :tab => @column += tab_width - @column % tab_width
+    :up(count) => @row = max(@row - count, 0)
+    :up_to_line_start(count) => (@row, @column) = (max(@row - count, 0), 0)
+    :erase(erasure) => @rows[@row].erase_all_but(spared_by(erasure, @column))
+    :discard => {}
+  }
+}
+
+fn spared_by(erasure: Erasure, cursor: Size) -> Columns {
+  match erasure {
+    :to_end => Columns { ..all_columns, end: cursor }
+    :through_cursor => Columns { ..all_columns, start: cursor + 1 }
+    :whole_line => no_columns
+  }
+}
+
+// Returns the first lines that fit in `max_bytes`, and the number of lines after those.
+pub fn Screen.into_lines(take self, max_bytes: Size) -> (List<Line>, Size) {
+  Screen { rows, row: cursor_row, covered, .. } = take self
+  var rows_left = rows, scratch = covered
+
+  // Empty rows from the cursor down are where the prompt would go, and aren't part of the log.
+  while rows_left.size > cursor_row and rows_left[rows_left.size - 1].is_empty(edit scratch) {
+    rows_left.pop()
+  }
+
+  line_count = rows_left.size
+  var lines = List<Line>(), room = max_bytes
+  for row in take rows_left {
+    line = row.into_line(room, edit scratch) else break
+    room -= line.size()
+    lines.push(line)
+  }
+
+  omitted_count = line_count - lines.size
+  (lines, omitted_count)
+}

@@ -1,7 +1,8 @@
-// Turns captured terminal output into its final styled lines.
+// Turns captured terminal output into its final styled lines, and writes any range of them.
 
 import ./src/line { Line, Span }
 import ./src/screen { Screen }
+import ./src/terminal
 
 // The final lines of a log, which count from 0. Nothing changes them once they're made.
 pub type Log { lines: List<Line>, omitted_line_count: Size }
@@ -30,4 +31,15 @@ export fn Log.omitted_line_count(self) -> Size { @omitted_line_count }
 export fn Log.spans(self, line: Int) -> [Span] fails BadRange {
   if not 0 <= line < @lines.size { fail BadRange { line_count: @lines.size } }
   @lines[line].spans
+}
+
+// Writes the lines from `start` up to but not including `end` for a terminal. Its only controls are
+// newlines and style sequences, and styling is off at the end of each line.
+export fn Log.terminal_text(self, start: Int, end: Int) -> Text fails BadRange {
+  @check_range(start, end)
+  terminal.write(@lines[start..end])
+}
+
+fn Log.check_range(self, start: Int, end: Int) {
+  if not 0 <= start <= end <= @lines.size { fail BadRange { line_count: @lines.size } }
 }

@@ -89,3 +89,66 @@ test "the gaps that cursor moves leave count against the limit" {
 test "a line that isn't in the log is refused" {
   expect flatten("a\nb\n", no_limit).spans(each(-1, 2)) fails BadRange { line_count: 2 }
 }
+
+test "an excerpt for a terminal begins in the color that was set before it" {
+  log = flatten("{csi}31mone\ntwo{csi}1;104m!{csi}m ok\n{csi}38;5;208mnever reset", no_limit)
+  expect log.terminal_text(1, 2) == "{csi}0;31mtwo{csi}0m{csi}0;1;31;104m!{csi}0m ok\n"
+  expect log.terminal_text(2, 3) == "{csi}0;38;5;208mnever reset{csi}0m\n"
+  expect log.terminal_text(3, 3) == ""
+}
+
+test "a plain log is written with no escapes" {
+  expect flatten("a\n\nb{csi}?25h\u{1b}]0;title\u{7}\n", no_limit).terminal_text(0, 3) == "a\n\nb\n"
+}
+
+test "a range that isn't in the log is refused" {
+  log = flatten("a\nb\n", no_limit)
+  (start, end) = each((-1, 1), (0, 3), (2, 1), (3, 3), (Int.min_value(), Int.max_value()))
+  expect log.terminal_text(start, end) fails BadRange { line_count: 2 }
+}
+
+// Bits of sequences, which generated lists join into whole, broken and unknown ones.
+table Fragment    | text: Str {
+  escape          | "\u{1b}"
+  sequence        | "\u{1b}["
+  title           | "\u{1b}]"
+  red             | "\u{1b}[31m"
+  bold            | "\u{1b}[1m"
+  one             | "1"
+  semicolon       | ";"
+  style           | "m"
+  up              | "A"
+  erase           | "K"
+  newline         | "\n"
+  carriage_return | "\r"
+  backspace       | "\u{8}"
+  tab             | "\t"
+  bell            | "\u{7}"
+  c1_sequence     | "\u{9b}"
+  wide            | "世"
+  accent          | "\u{301}"
+  markup          | "<&\">"
+}
+
+type Piece = fragment(Fragment) | byte(u8)
+
+fn log_of(pieces: [Piece]) -> Log {
+  var captured = List<u8>()
+  for piece in pieces {
+    match piece {
+      :fragment(fragment) => captured.extend(fragment.text)
+      :byte(byte) => captured.push(byte)
+    }
+  }
+
+  flatten(captured, no_limit)
+}
+
+test "any excerpt of any log reads back as the same lines" (pieces: List<Piece>) {
+  log = log_of(pieces)
+  for end in 0..=log.line_count() {
+    for start in 0..=end {
+      expect flatten(log.terminal_text(start, end), no_limit).lines == log.lines[start..end]
+    }
+  }
+}

@@ -1,5 +1,6 @@
 // Turns captured terminal output into its final styled lines, and writes any range of them.
 
+import ./src/html
 import ./src/line { Line, Span }
 import ./src/screen { Screen }
 import ./src/terminal
@@ -38,6 +39,12 @@ export fn Log.spans(self, line: Int) -> [Span] fails BadRange {
 export fn Log.terminal_text(self, start: Int, end: Int) -> Text fails BadRange {
   @check_range(start, end)
   terminal.write(@lines[start..end])
+}
+
+// Writes the lines from `start` up to but not including `end` as HTML, to go inside a `<pre>`.
+export fn Log.html(self, start: Int, end: Int) -> Text fails BadRange {
+  @check_range(start, end)
+  html.write(@lines[start..end])
 }
 
 fn Log.check_range(self, start: Int, end: Int) {

@@ -101,10 +101,28 @@ test "a plain log is written with no escapes" {
   expect flatten("a\n\nb{csi}?25h\u{1b}]0;title\u{7}\n", no_limit).terminal_text(0, 3) == "a\n\nb\n"
 }
 
+test "an excerpt in HTML begins in the color that was set before it" {
+  log = flatten("{csi}31mone\n\ntwo{csi}m ok\n", no_limit)
+  expect log.html(1, 3) == """
+    <span class="line"></span>
+    <span class="line"><span style="color:#cd3131;">two</span> ok</span>
+
+    """
+}
+
+test "markup in a log is shown as text" {
+  log = flatten("<b a='1'>{csi}1m&lt;\"</span>", no_limit)
+  expect log.html(0, 1) == """
+    <span class="line">&lt;b a=&#39;1&#39;&gt;<span style="font-weight:bold;">&amp;lt;&quot;&lt;/span&gt;</span></span>
+
+    """
+}
+
 test "a range that isn't in the log is refused" {
   log = flatten("a\nb\n", no_limit)
   (start, end) = each((-1, 1), (0, 3), (2, 1), (3, 3), (Int.min_value(), Int.max_value()))
   expect log.terminal_text(start, end) fails BadRange { line_count: 2 }
+  expect log.html(start, end) fails BadRange { line_count: 2 }
 }
 
 // Bits of sequences, which generated lists join into whole, broken and unknown ones.
@@ -149,6 +167,16 @@ test "any excerpt of any log reads back as the same lines" (pieces: List<Piece>)
   for end in 0..=log.line_count() {
     for start in 0..=end {
       expect flatten(log.terminal_text(start, end), no_limit).lines == log.lines[start..end]
+    }
+  }
+}
+
+test "any excerpt in HTML is those lines of the whole log's HTML" (pieces: List<Piece>) {
+  log = log_of(pieces)
+  whole = log.html(0, log.line_count())
+  for end in 0..=log.line_count() {
+    for start in 0..=end {
+      expect log.html(start, end).lines() == whole.lines()[start..end]
     }
   }
 }

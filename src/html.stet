@@ -1,0 +1,87 @@
+// Writes lines as HTML, for the inside of a `<pre>`. It needs no style sheet.
+
+import ./line { Line, Span }
+import ./style { Color, Style, plain }
+
+// Each line has an element of its own. Besides giving a page something to number, that keeps an
+// empty first line, since a browser drops a newline that comes straight after `<pre>`.
+pub fn write(lines: [Line]) -> Text {
+  var out = ""
+  for line in lines {
+    out.add(`<span class="line">`)
+    for span in line.spans { add_span(edit out, span) }
+    out.add("</span>\n")
+  }
+
+  out
+}
+
+fn add_span(edit out: Text, span: Span) {
+  if span.style == plain {
+    out.add_html_escaped(span.text)
+  } else {
+    out.add(`<span style="`)
+    out.add_html_escaped(css(span.style))
+    out.add(`">`)
+    out.add_html_escaped(span.text)
+    out.add("</span>")
+  }
+}
+
+// Inverse text needs the page's own colors, which a page can give in these two variables.
+const page_foreground = "var(--log-foreground,CanvasText)"
+const page_background = "var(--log-background,Canvas)"
+
+fn css(style: Style) -> Text {
+  var foreground = css_color(style.foreground), background = css_color(style.background)
+  if style.is_inverse {
+    (foreground, background) = (background else page_background, foreground else page_foreground)
+  }
+
+  if style.is_hidden { foreground = "transparent" }
+
+  var out = ""
+  if foreground is some(color) { out.add("color:{color};") }
+  if background is some(color) { out.add("background:{color};") }
+  if style.is_bold { out.add("font-weight:bold;") }
+  if style.is_dim { out.add("opacity:.6;") }
+  if style.is_italic { out.add("font-style:italic;") }
+  match (style.is_underlined, style.is_struck) {
+    (true, true) => out.add("text-decoration:underline line-through;")
+    (true, false) => out.add("text-decoration:underline;")
+    (false, true) => out.add("text-decoration:line-through;")
+    (false, false) => {}
+  }
+
+  out
+}
+
+fn css_color(color: Color) -> Text? {
+  match color {
+    :unset => none
+    :palette(index) => palette_color(index)
+    :rgb(rgb) => hex_color(rgb.red, rgb.green, rgb.blue)
+  }
+}
+
+// These are softer than xterm's own, whose blue can't be read on a dark page.
+const first_sixteen: [Str; 16] = [
+  "#000000", "#cd3131", "#0dbc79", "#c7a500", "#2472c8", "#bc3fbc", "#11a8cd", "#e5e5e5",
+  "#767676", "#f14c4c", "#23d18b", "#e5c510", "#3b8eea", "#d670d6", "#29b8db", "#ffffff",
+]
+
+const cube_levels: [Int; 6] = [0, 95, 135, 175, 215, 255]
+
+// After the first sixteen come xterm's 6 by 6 by 6 cube of colors, and then its 24 grays.
+fn palette_color(index: u8) -> Text {
+  if index < 16 { return first_sixteen[index] }
+  if index < 232 {
+    place = index - 16
+    return hex_color(cube_levels[place / 36], cube_levels[place / 6 % 6], cube_levels[place % 6])
+  }
+
+  gray = 8 + 10 * (index - 232)
+  hex_color(gray, gray, gray)
+}
+
+fn hex_color(red: Int, green: Int, blue: Int) -> Text { "#{red.hex(2)}{green.hex(2)}{blue.hex(2)}" }

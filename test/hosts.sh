@@ -1,0 +1,28 @@
+#!/bin/sh
+# Builds the library for C, and runs the C tests and the sample caller. It runs in the package's folder.
+set -eu
+
+stet build --lib c flatlog.stet -o dist/c
+for program in excerpt test_api; do
+  cc -O2 -Wall -Wextra -Werror -iquote dist/c hosts/c/$program.c dist/c/libflatlog.a -pthread -o dist/$program
+done
+
+dist/test_api
+
+# Usage: expect STATUS OUTPUT ARGUMENTS...
+expect() {
+  wanted_status=$1 wanted=$(printf "$2") status=0
+  shift 2
+  got=$(printf '\033[32mone\n 5%%\r\033[Ktwo & three\n' | dist/excerpt "$@" 2>/dev/null) || status=$?
+  if [ "$status" != "$wanted_status" ] || [ "$got" != "$wanted" ]; then
+    echo "excerpt $*: exited with $status, and wrote: $got" >&2
+    exit 1
+  fi
+}
+
+expect 0 '\033[0;32mone\033[0m\n\033[0;32mtwo & three\033[0m' text
+expect 0 '<span class="line"><span style="color:#0dbc79;">two &amp; three</span></span>' html 1 2
+expect 2 '' text 1 3
+expect 2 '' text 0 x
+expect 2 '' pdf
+expect 2 ''

@@ -16,6 +16,7 @@ pub fn Line.add(edit self, take more: Printable, style: Style) {
   if @spans.size > 0 and @spans[@spans.size - 1].style == style {
     @spans[@spans.size - 1].text.add(more.text)
   } else {
+    if @spans.is_empty() { @spans.reserve_exact(1) }  // Most lines never get a second.
     @spans.push(Span { text: more.text, style })
   }
 }

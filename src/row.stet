@@ -19,12 +19,22 @@ type Stroke {
   spared: Columns = all_columns,
 }
 
-pub type Row { strokes: List<Stroke> = [] }
+// A row is settled whenever it has doubled, plus this many bytes. So redraws don't pile up in
+// memory, and the time that settling takes stays in proportion to what's written.
+const slack_bytes = 256
+
+pub type Row { strokes: List<Stroke> = [], bytes_until_settling: Int = slack_bytes }
 
 pub fn Row.new() -> Row { Row {} }
 
 // Writes text at a column, and returns the column after it.
-pub fn Row.write(edit self, column: Size, take text: Printable, style: Style) -> Size {
+pub fn Row.write(
+  edit self,
+  column: Size,
+  take text: Printable,
+  style: Style,
+  edit covered: ColumnSet,
+) -> Size {
   (marks, rest) = unicode.split_prefix_where(text.text, char => unicode.char_width(char) == 0)
   if not marks.is_empty() {
     @add_marks(column, Printable.of(marks))
@@ -32,9 +42,13 @@ pub fn Row.write(edit self, column: Size, take text: Printable, style: Style) ->
   }
 
   end = column + text.width()
-  if end > column {
-    @strokes.push(Stroke { columns: Columns { start: column, end }, text, style })
-  }
+  if end == column { return end }
+
+  // Settling reorders the strokes, so it comes first: `add_marks` needs the newest to be last.
+  if @bytes_until_settling < 0 { @settle(edit covered) }
+  @bytes_until_settling -= text.text.size
+  if @strokes.is_empty() { @strokes.reserve_exact(1) }  // Most rows never get a second.
+  @strokes.push(Stroke { columns: Columns { start: column, end }, text, style })
 
   end
 }
@@ -67,6 +81,7 @@ fn Row.settle(edit self, edit covered: ColumnSet) {
 
   covered.clear()
   visible.sort_by(stroke => stroke.columns.start)
+  @bytes_until_settling = visible.sum(stroke => stroke.text.text.size) + slack_bytes
   @strokes = visible
 }
 

@@ -2,9 +2,14 @@ import ./line { Span }
 
 const bold = Style { is_bold: true }
 
+fn Row.put(edit self, column: Size, text: Str, style: Style = plain) {
+  var covered = ColumnSet()
+  _ = @write(column, Printable.of(text), style, edit covered)
+}
+
 fn row_of(writes: [(Size, Str)]) -> Row {
   var row = Row {}
-  for (column, text) in writes { _ = row.write(column, Printable.of(text), plain) }
+  for (column, text) in writes { row.put(column, text) }
   row
 }
 
@@ -21,7 +26,7 @@ test "later text covers earlier text, and gaps are spaces" {
 
 test "neighbors in the same style are one span, and a gap has no style" {
   var row = Row {}
-  for column in [3, 0, 2] { _ = row.write(column, Printable.of("x"), bold) }
+  for column in [3, 0, 2] { row.put(column, "x", bold) }
   expect line_of(row)?.spans == [
     Span { text: "x", style: bold },
     Span { text: " ", style: plain },
@@ -32,7 +37,7 @@ test "neighbors in the same style are one span, and a gap has no style" {
 test "an erasure takes only what was written before it" {
   var row = row_of([(0, "abc"), (3, "def")])
   row.erase_all_but(Columns { start: 1, end: 4 })
-  _ = row.write(5, Printable.of("z"), plain)
+  row.put(5, "z")
   expect text_of(row) == " bcd z"
 }
 
@@ -54,4 +59,15 @@ test "a line needs room for its bytes, its gaps and its end" {
   expect line_of(row_of([(3, "é")]), 5) is none
   expect line_of(Row {}, 1)?.size() == 1
   expect line_of(Row {}, 0) is none
+}
+
+test "redraws don't pile up" {
+  var row = row_of([(0, "wait "), (6, "!")])
+  for _ in 0..5000 {
+    row.put(5, "e")
+    row.put(6, "\u{301}")
+    expect row.strokes.size < 300 and row.strokes.last()?.text.text == "e\u{301}"
+  }
+
+  expect text_of(row) == "wait e\u{301}!"
 }

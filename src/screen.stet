@@ -32,7 +32,7 @@ pub fn Screen.after(output: [u8]) -> Screen {
 
 fn Screen.run(edit self, take command: Command) {
   match take command {
-    :print(text) => @column = @rows[@row].write(@column, text, @style)
+    :print(text) => @column = @rows[@row].write(@column, text, @style, edit @covered)
     :set_style(parameters) => @style.apply(parameters)
     :newline => {
       // Output from a pipe has no carriage returns, so a newline does that job too.

@@ -173,3 +173,13 @@ test "long runs of redraws give the model's lines" (seed: u32) {
   for _ in 0..400 { steps.push(crowded_step(edit rng)) }
   for end in 40..=steps.size by 40 { expect_agreement(steps[..end], u16.max_value()) }
 }
+
+test "a line that's redrawn many times gives the model's line" (seed: u32) {
+  var rng = random.new(seed), steps = List<Step>()
+  for _ in 0..1200 {
+    step = crowded_step(edit rng)
+    steps.push(if step is :newline { :carriage_return } else { step })
+  }
+
+  for end in 200..=steps.size by 50 { expect_agreement(steps[..end], u16.max_value()) }
+}

@@ -3,11 +3,12 @@
 set -eu
 
 stet build --lib c flatlog.stet -o dist/c
-for program in excerpt test_api; do
+for program in excerpt test_api test_large; do
   cc -O2 -Wall -Wextra -Werror -iquote dist/c hosts/c/$program.c dist/c/libflatlog.a -pthread -o dist/$program
 done
 
 dist/test_api
+dist/test_large
 
 # Usage: expect STATUS OUTPUT ARGUMENTS...
 expect() {

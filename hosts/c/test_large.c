@@ -1,0 +1,90 @@
+// Flattens very large logs, and logs that are built to waste time or memory. Each takes about a
+// second or less, and would take hours if its cost grew with the square of its size.
+#include "flatlog.h"
+
+#include <assert.h>
+#include <stdlib.h>
+#include <string.h>
+#include <unistd.h>
+
+enum { million = 1000 * 1000, capacity = 100 * million };
+
+static uint8_t *captured;
+static size_t size;
+
+static void add(const char *text, size_t count) {
+  size_t length = strlen(text);
+  assert(size + length * count <= capacity);
+  for (size_t i = 0; i < count; i++, size += length) memcpy(captured + size, text, length);
+}
+
+// Flattens what was added, checks how large the result is, and starts a new log.
+static void expect(uint64_t max_bytes, int64_t line_count, int64_t omitted_count, size_t bytes) {
+  flatlog_Log log;
+  flatlog_flatten((flatlog_Bytes){captured, size}, max_bytes, &log);
+  assert(flatlog_Log_line_count(&log) == line_count);
+  assert(flatlog_Log_omitted_line_count(&log) == omitted_count);
+
+  size_t total = (size_t)line_count;
+  for (int64_t line = 0; line < line_count; line++) {
+    flatlog_SpanSlice spans = flatlog_Log_spans(&log, line).ok;
+    for (size_t i = 0; i < spans.size; i++) total += spans.data[i].text.size;
+  }
+  assert(total == bytes);
+
+  flatlog_TextOrBadRange excerpts[] = {flatlog_Log_html(&log, 0, line_count),
+                                       flatlog_Log_terminal_text(&log, 0, line_count)};
+  for (int i = 0; i < 2; i++) {
+    assert(excerpts[i].kind == flatlog_TextOrBadRange_ok && excerpts[i].ok.size >= bytes);
+    flatlog_drop_Text(&excerpts[i].ok);
+  }
+
+  flatlog_drop_Log(&log);
+  size = 0;
+}
+
+int main(void) {
+  alarm(120);
+  captured = malloc(capacity);
+  assert(captured);
+
+  // A long build.
+  add("\033[1;32m   Compiling\033[0m some-crate v1.2.3 (crates/some-crate)\n", million);
+  expect(UINT64_MAX, million, 0, 51 * million);
+
+  // One bar, redrawn over and over.
+  add("\033[36mBuilding\033[0m [████████░░░░░░░░] 12/99\r", million);
+  add("\033[Kdone\n", 1);
+  expect(5, 1, 0, 5);
+
+  // A spinner at the end of a very long line.
+  add("x", million);
+  add("|\b/\b", million);
+  expect(UINT64_MAX, 1, 0, million + 2);
+
+  // Redraws that never return to the left.
+  add("\033[2K50%", million);
+  expect(UINT64_MAX, 1, 0, 3 * million + 1);
+
+  // A climb that asks for a gap of eight million columns on each of a million lines.
+  add("\n", million);
+  add("\t", million);
+  add("\033[Ax\b", million);
+  expect(20 * million, 2, million - 2, 2 * (8 * million + 2));
+
+  // The same, but each gap is erased again.
+  add("x\n", million);
+  add("\t", million);
+  add("\033[Ax\b\033[K", million);
+  expect(2 * million, million, 0, 2 * million);
+
+  // A letter with a million accents, and a sequence with a million parameters.
+  add("e", 1);
+  add("\033[m\u0301", million);
+  add("\033[", 1);
+  add("1;", million);
+  add("m", 1);
+  expect(UINT64_MAX, 1, 0, 2 * million + 2);
+
+  free(captured);
+}

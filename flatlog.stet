@@ -1,5 +1,8 @@
 // Turns captured terminal output into its final styled lines, and writes any range of them.
 
+// A panic would end the server that calls this, so each index and sum has to be proved safe.
+must only panic explicitly
+
 import ./src/html
 import ./src/line { Line, Span }
 import ./src/screen { Screen }
@@ -17,6 +20,9 @@ pub data BadRange { line_count: Size }
 // The result's text takes at most `max_bytes`, counting one byte for each line's end. If there's
 // more, it has the first lines that fit, so check `omitted_line_count` and tell your reader.
 export fn flatten(captured: [u8], max_bytes: u64) -> Log {
+  claim result.lines.sum(line => line.spans.sum(span => span.text.size) + 1) <= max_bytes
+  claim terminates
+
   // No text is too large for a Size, so a higher limit is the same as none.
   room = Size(min(max_bytes, 1 << 56))
   (lines, omitted_line_count) = Screen.after(captured).into_lines(room)

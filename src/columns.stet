@@ -6,6 +6,11 @@ pub data Columns { start: Size, end: Size }
 pub const all_columns = Columns { start: 0, end: 1 << 56 }
 pub const no_columns = Columns { start: 0, end: 0 }
 
+// Returns the column that's `distance` to the right. A byte of a log moves the cursor by at most 8.
+pub fn right_of(column: Size, distance: Size) -> Size {
+  Size.of(column + distance) else panic("no log is long enough to reach column 2^56")
+}
+
 pub fn Columns.contains(self, other: Columns) -> Bool {
   @start <= other.start and other.end <= @end
 }
@@ -17,6 +22,7 @@ pub fn Columns.overlap(self, other: Columns) -> Columns {
 // A set that's made to be reused. Clearing it costs only as much as filling it did, so one
 // character in the millionth column of every line doesn't cost a million steps a line.
 pub type ColumnSet { is_member: List<Bool> = [], added: List<Columns> = [] }
+  claim every columns in @added { columns.end <= @is_member.size }
 
 pub fn ColumnSet.new() -> ColumnSet { ColumnSet {} }
 

@@ -8,9 +8,14 @@ pub data Span { text: Text, style: Style }
 
 pub type Line { pub readonly spans: List<Span> = [] }
 
+// The bytes that a line counts for against the caller's limit: its text, and one for its end.
+pub spec fn Line.size(self) -> Int { @spans.sum(span => span.text.size) + 1 }
+
 pub fn Line.new() -> Line { Line {} }
 
 pub fn Line.add(edit self, take more: Printable, style: Style) {
+  claim @size() == (old self).size() + more.text.size
+
   if more.text.is_empty() { return }
 
   if @spans.size > 0 and @spans[@spans.size - 1].style == style {
@@ -20,6 +25,3 @@ pub fn Line.add(edit self, take more: Printable, style: Style) {
     @spans.push(Span { text: more.text, style })
   }
 }
-
-// The bytes that this line counts for against the caller's limit: its text, and one for its end.
-pub fn Line.size(self) -> Int { @spans.sum(span => span.text.size) + 1 }

@@ -26,10 +26,10 @@ pub fn Printable.add_unless_control(edit self, char: Char) {
 }
 
 // Counts columns a character at a time, as most terminals do, even in an emoji made of several.
-pub fn Printable.width(self) -> Int {
+pub fn Printable.width(self) -> Size {
   if @text.is_ascii() { return @text.size }
 
-  var width = 0
+  var width: Size = 0
   for char in @text.chars { width += unicode.char_width(char) }
   width
 }

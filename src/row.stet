@@ -5,7 +5,7 @@
 // something later wrote on or erased one of its columns.
 
 import unicode
-import ./columns { ColumnSet, Columns, all_columns }
+import ./columns { ColumnSet, Columns, all_columns, right_of }
 import ./line { Line }
 import ./printable { Printable }
 import ./style { Style, plain }
@@ -23,7 +23,7 @@ type Stroke {
 // memory, and the time that settling takes stays in proportion to what's written.
 const slack_bytes = 256
 
-pub type Row { strokes: List<Stroke> = [], bytes_until_settling: Int = slack_bytes }
+pub type Row { strokes: List<Stroke> = [], bytes_until_settling: i128 = slack_bytes }
 
 pub fn Row.new() -> Row { Row {} }
 
@@ -41,7 +41,7 @@ pub fn Row.write(
     text = Printable.of(rest)
   }
 
-  end = column + text.width()
+  end = right_of(column, text.width())
   if end == column { return end }
 
   // Settling reorders the strokes, so it comes first: `add_marks` needs the newest to be last.
@@ -81,7 +81,8 @@ fn Row.settle(edit self, edit covered: ColumnSet) {
 
   covered.clear()
   visible.sort_by(stroke => stroke.columns.start)
-  @bytes_until_settling = visible.sum(stroke => stroke.text.text.size) + slack_bytes
+  @bytes_until_settling = slack_bytes
+  for stroke in visible { @bytes_until_settling += stroke.text.text.size }
   @strokes = visible
 }
 
@@ -92,7 +93,7 @@ fn shows(columns: Columns, spared: Columns, covered: ColumnSet) -> Bool {
 fn Stroke.visible_parts(self, spared: Columns, covered: ColumnSet) -> List<Stroke> {
   var parts = List<Stroke>(), column = @columns.start, is_showing = false
   for char in @text.text.chars {
-    columns = Columns { start: column, end: column + unicode.char_width(char) }
+    columns = Columns { start: column, end: right_of(column, unicode.char_width(char)) }
     column = columns.end
 
     // A mark has no width, and goes the same way as the character before it.
@@ -118,21 +119,24 @@ pub fn Row.is_empty(edit self, edit covered: ColumnSet) -> Bool {
   @strokes.is_empty()
 }
 
-// Returns the row as a line, with spaces for its gaps, or none if that would take over `room`
-// bytes.
-pub fn Row.into_line(take self, room: Int, edit covered: ColumnSet) -> Line? {
+// Returns the row as a line, with spaces for its gaps, and takes its size out of `room`. Returns
+// none if it doesn't fit, which is found before any gap that's too large is filled.
+pub fn Row.into_line(take self, edit room: Size, edit covered: ColumnSet) -> Line? {
+  claim if result is some(line) { room == old room - line.size() } else { room == old room }
+
   @settle(edit covered)
 
-  var line = Line(), column = 0, size = 1
+  var line = Line(), column: Size = 0, room_left = try Size.of(room - 1)
   for stroke in take @strokes {
-    gap = Size.of(stroke.columns.start - column) else panic("settled strokes don't overlap")
-    size += gap + stroke.text.text.size
-    if size > room { return none }
+    invariant room_left == room - line.size()
 
+    gap = Size.of(stroke.columns.start - column) else panic("settled strokes don't overlap")
+    room_left = try Size.of(room_left - gap - stroke.text.text.size)
     line.add(Printable.spaces(gap), plain)
     line.add(stroke.text, stroke.style)
     column = stroke.columns.end
   }
 
-  if size > room { none } else { line }
+  room = room_left
+  line
 }

@@ -13,9 +13,15 @@ fn row_of(writes: [(Size, Str)]) -> Row {
   row
 }
 
-fn line_of(row: Row, room: Int = 100) -> Line? {
-  var covered = ColumnSet()
-  row.into_line(room, edit covered)
+fn line_of(row: Row) -> Line? {
+  var room: Size = 100, covered = ColumnSet()
+  row.into_line(edit room, edit covered)
+}
+
+fn room_after(row: Row, before: Size) -> Size? {
+  var room = before, covered = ColumnSet()
+  _ = try row.into_line(edit room, edit covered)
+  room
 }
 
 fn text_of(row: Row) -> Text? { (try line_of(row)).spans.map(span => span.text).join("") }
@@ -55,10 +61,10 @@ test "an accent stays or goes with its letter" {
 }
 
 test "a line needs room for its bytes, its gaps and its end" {
-  expect line_of(row_of([(3, "é")]), 6)?.size() == 6
-  expect line_of(row_of([(3, "é")]), 5) is none
-  expect line_of(Row {}, 1)?.size() == 1
-  expect line_of(Row {}, 0) is none
+  expect room_after(row_of([(3, "é")]), 6) == 0
+  expect room_after(row_of([(3, "é")]), 5) is none
+  expect room_after(Row {}, 1) == 0
+  expect room_after(Row {}, 0) is none
 }
 
 test "redraws don't pile up" {

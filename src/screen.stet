@@ -1,6 +1,6 @@
 // A terminal that's endlessly wide and tall, so nothing wraps or scrolls out of the cursor's reach.
 
-import ./columns { ColumnSet, Columns, all_columns, no_columns }
+import ./columns { ColumnSet, Columns, all_columns, no_columns, right_of }
 import ./commands { Command, Erasure, first_command }
 import ./line { Line }
 import ./row { Row }
@@ -41,7 +41,7 @@ fn Screen.run(edit self, take command: Command) {
     }
     :carriage_return => @column = 0
     :backspace => @column = max(@column - 1, 0)
-    :tab => @column += tab_width - @column % tab_width
+    :tab => @column = right_of(@column, tab_width - @column % tab_width)
     :up(count) => @row = max(@row - count, 0)
     :up_to_line_start(count) => (@row, @column) = (max(@row - count, 0), 0)
     :erase(erasure) => @rows[@row].erase_all_but(spared_by(erasure, @column))
@@ -52,13 +52,15 @@ fn Screen.run(edit self, take command: Command) {
 fn spared_by(erasure: Erasure, cursor: Size) -> Columns {
   match erasure {
     :to_end => Columns { ..all_columns, end: cursor }
-    :through_cursor => Columns { ..all_columns, start: cursor + 1 }
+    :through_cursor => Columns { ..all_columns, start: right_of(cursor, 1) }
     :whole_line => no_columns
   }
 }
 
 // Returns the first lines that fit in `max_bytes`, and the number of lines after those.
 pub fn Screen.into_lines(take self, max_bytes: Size) -> (List<Line>, Size) {
+  claim result.0.sum(line => line.size()) <= max_bytes
+
   Screen { rows, row: cursor_row, covered, .. } = take self
   var rows_left = rows, scratch = covered
 
@@ -70,8 +72,9 @@ pub fn Screen.into_lines(take self, max_bytes: Size) -> (List<Line>, Size) {
   line_count = rows_left.size
   var lines = List<Line>(), room = max_bytes
   for row in take rows_left {
-    line = row.into_line(room, edit scratch) else break
-    room -= line.size()
+    invariant lines.sum(line => line.size()) == max_bytes - room
+
+    line = row.into_line(edit room, edit scratch) else break
     lines.push(line)
   }
 

@@ -5,6 +5,7 @@ must only panic explicitly
 
 import ./src/html
 import ./src/line { Line, Span }
+import ./src/reader { Reader }
 import ./src/screen { Screen }
 import ./src/terminal
 
@@ -43,6 +44,9 @@ export fn Log.spans(self, line: Int) -> [Span] fails BadRange {
 // Writes the lines from `start` up to but not including `end` for a terminal. Its only controls are
 // newlines and style sequences, and styling is off at the end of each line.
 export fn Log.terminal_text(self, start: Int, end: Int) -> Text fails BadRange {
+  claim succeeds == (0 <= start <= end <= @line_count())
+  claim if succeeds { Reader.unstyled.after(result) is :unstyled }
+
   @check_range(start, end)
   terminal.write(@lines[start..end])
 }

@@ -1,12 +1,13 @@
 // A finished line of the log.
 
-import ./printable { Printable }
+import ./printable { Printable, is_printable }
 import ./style { Style }
 
 // Some text in one style. It's valid UTF-8, isn't empty, and has no control characters.
 pub data Span { text: Text, style: Style }
 
 pub type Line { pub readonly spans: List<Span> = [] }
+  claim every span in @spans { span.text.size > 0 and is_printable(span.text) }
 
 // The bytes that a line counts for against the caller's limit: its text, and one for its end.
 pub spec fn Line.size(self) -> Int { @spans.sum(span => span.text.size) + 1 }

@@ -3,6 +3,15 @@
 import unicode
 
 pub type Printable { pub readonly text: Text = "" }
+  claim is_printable(@text)
+
+// Rules out the ASCII controls, and U+0080 to U+009F, which are 0xc2 and then a byte below 0xa0.
+// Some terminals take U+009B as `ESC [`.
+pub spec fn is_printable(bytes: [u8]) -> Bool {
+  every at, byte in bytes {
+    if byte == 0xc2 { bytes.get(at + 1) is some(0xa0..=0xbf) } else { byte >= ' ' and byte != 0x7f }
+  }
+}
 
 pub fn Printable.new() -> Printable { Printable {} }
 

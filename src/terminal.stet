@@ -3,13 +3,24 @@
 // Each span turns its own style on and then off, so no line depends on the one before it, and text
 // that's later cut at a line's end is still safe to show.
 
+import ./printable { is_printable }
+import ./reader { Reader, reads_printable }
 import ./line { Line, Span }
 import ./style { Color, Style, plain }
 
 pub fn write(lines: [Line]) -> Text {
+  claim Reader.unstyled.after(result) is :unstyled
+
   var out = ""
   for line in lines {
-    for span in line.spans { add_span(edit out, span) }
+    invariant Reader.unstyled.after(out) is :unstyled
+
+    for span in line.spans {
+      invariant Reader.unstyled.after(out) is :unstyled
+
+      add_span(edit out, span)
+    }
+
     out.push('\n')
   }
 
@@ -17,12 +28,25 @@ pub fn write(lines: [Line]) -> Text {
 }
 
 fn add_span(edit out: Text, span: Span) {
+  proved require is_printable(span.text) and Reader.unstyled.after(out) is :unstyled
+  claim Reader.unstyled.after(out) is :unstyled
+
   if span.style == plain {
+    proof reads_printable(:unstyled, out, span.text)
     out.add(span.text)
   } else {
     out.add("\u{1b}[0")
-    for code in codes(span.style) { out.add(";{code}") }
-    out.add("m{span.text}\u{1b}[0m")
+    for code in codes(span.style) {
+      invariant Reader.unstyled.after(out) is :after_zero | :in_parameters
+
+      out.add(";{code}")
+    }
+
+    out.add("m")
+    proof reads_printable(:unstyled, out, span.text)
+    out.add(span.text)
+    prove Reader.unstyled.after(out) is :unstyled | :styled
+    out.add("\u{1b}[0m")
   }
 }
 

@@ -3,9 +3,10 @@
 // A panic would end the server that calls this, so each index and sum has to be proved safe.
 must only panic explicitly
 
+import ./src/delimiters { html_tags, style_sequences }
 import ./src/html
 import ./src/line { Line, Span }
-import ./src/reader { Reader }
+import ./src/reader { ends_unstyled }
 import ./src/screen { Screen }
 import ./src/terminal
 
@@ -37,6 +38,9 @@ export fn Log.omitted_line_count(self) -> Size { @omitted_line_count }
 
 // Returns a line's spans from left to right, which the log still owns. An empty line has none.
 export fn Log.spans(self, line: Int) -> [Span] fails BadRange {
+  claim succeeds == (0 <= line < @line_count())
+  claim if succeeds { result == @lines[line].spans }
+
   if not 0 <= line < @lines.size { fail BadRange { line_count: @lines.size } }
   @lines[line].spans
 }
@@ -45,7 +49,10 @@ export fn Log.spans(self, line: Int) -> [Span] fails BadRange {
 // newlines and style sequences, and styling is off at the end of each line.
 export fn Log.terminal_text(self, start: Int, end: Int) -> Text fails BadRange {
   claim succeeds == (0 <= start <= end <= @line_count())
-  claim if succeeds { Reader.unstyled.after(result) is :unstyled }
+  claim if succeeds { ends_unstyled(result) }
+  claim if succeeds {
+    style_sequences.shows(result, @lines[start..end].flat_map(line => line.text()))
+  }
 
   @check_range(start, end)
   terminal.write(@lines[start..end])
@@ -53,6 +60,11 @@ export fn Log.terminal_text(self, start: Int, end: Int) -> Text fails BadRange {
 
 // Writes the lines from `start` up to but not including `end` as HTML, to go inside a `<pre>`.
 export fn Log.html(self, start: Int, end: Int) -> Text fails BadRange {
+  claim succeeds == (0 <= start <= end <= @line_count())
+  claim if succeeds {
+    html_tags.shows(result, @lines[start..end].flat_map(line => line.escaped_text()))
+  }
+
   @check_range(start, end)
   html.write(@lines[start..end])
 }

@@ -1,31 +1,71 @@
 // Writes lines as HTML, for the inside of a `<pre>`. It needs no style sheet.
 
+import ./delimiters { html_tags, inside_is_hidden, text_is_shown }
 import ./line { Line, Span }
 import ./style { Color, Style, plain }
 
 // Each line has an element of its own. Besides giving a page something to number, that keeps an
 // empty first line, since a browser drops a newline that comes straight after `<pre>`.
 pub fn write(lines: [Line]) -> Text {
+  claim html_tags.shows(result, lines.flat_map(line => line.escaped_text()))
+
   var out = ""
-  for line in lines {
-    out.add(`<span class="line">`)
-    for span in line.spans { add_span(edit out, span) }
-    out.add("</span>\n")
+  for at, line in lines {
+    invariant html_tags.shows(out, lines[..at].flat_map(done => done.escaped_text()))
+
+    add_line(edit out, line)
   }
 
   out
 }
 
-fn add_span(edit out: Text, span: Span) {
-  if span.style == plain {
-    out.add_html_escaped(span.text)
-  } else {
-    out.add(`<span style="`)
-    out.add_html_escaped(css(span.style))
-    out.add(`">`)
-    out.add_html_escaped(span.text)
-    out.add("</span>")
+fn add_line(edit out: Text, line: Line) {
+  proved require not html_tags.is_open_after(out)
+  claim html_tags.shows(out, html_tags.strip(old out) + line.escaped_text())
+
+  spec shown = html_tags.strip(out)
+  add_tag(edit out, `span class="line"`)
+  for at, span in line.spans {
+    invariant html_tags.shows(
+      out,
+      shown + line.spans[..at].flat_map(done => done.text.html_escaped()),
+    )
+
+    add_span(edit out, span)
   }
+
+  add_tag(edit out, "/span")
+  out.push('\n')
+}
+
+fn add_span(edit out: Text, span: Span) {
+  proved require not html_tags.is_open_after(out)
+  claim html_tags.shows(out, html_tags.strip(old out) + span.text.html_escaped())
+
+  if span.style != plain { add_tag(edit out, styled_tag(span.style)) }
+  proof html_reads_back(span.text)
+  proof text_is_shown(html_tags, out, span.text.html_escaped())
+  out.add_html_escaped(span.text)
+  if span.style != plain { add_tag(edit out, "/span") }
+}
+
+fn add_tag(edit out: Text, inside: Str) {
+  proved require not html_tags.is_open_after(out) and every byte in inside.bytes { byte != '>' }
+  claim html_tags.shows(out, html_tags.strip(old out))
+
+  out.push('<')
+  proof inside_is_hidden(html_tags, out, inside)
+  out.add(inside)
+  out.push('>')
+}
+
+fn styled_tag(style: Style) -> Text {
+  claim every byte in result.bytes { byte != '>' }
+
+  var tag = `span style="`
+  tag.add_html_escaped(css(style))
+  tag.push('"')
+  tag
 }
 
 // Inverse text needs the page's own colors, which a page can give in these two variables.

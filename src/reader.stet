@@ -39,6 +39,8 @@ pub spec fn Reader.after(self, bytes: [u8]) -> Reader {
   @after(bytes[..bytes.size - 1]).next(last)
 }
 
+pub spec fn ends_unstyled(bytes: [u8]) -> Bool { Reader.unstyled.after(bytes) is :unstyled }
+
 // Printable text leaves the style as it was.
 pub proof fn reads_printable(start: Reader, before: [u8], text: [u8]) {
   require start.after(before) is :unstyled | :styled, is_printable(text)

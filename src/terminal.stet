@@ -3,51 +3,74 @@
 // Each span turns its own style on and then off, so no line depends on the one before it, and text
 // that's later cut at a line's end is still safe to show.
 
+import ./delimiters { inside_is_hidden, style_sequences, text_is_shown }
 import ./printable { is_printable }
-import ./reader { Reader, reads_printable }
+import ./reader { Reader, ends_unstyled, reads_printable }
 import ./line { Line, Span }
 import ./style { Color, Style, plain }
 
 pub fn write(lines: [Line]) -> Text {
-  claim Reader.unstyled.after(result) is :unstyled
+  claim ends_unstyled(result)
+  claim style_sequences.shows(result, lines.flat_map(line => line.text()))
 
   var out = ""
-  for line in lines {
-    invariant Reader.unstyled.after(out) is :unstyled
+  for at, line in lines {
+    invariant ends_unstyled(out)
+    invariant style_sequences.shows(out, lines[..at].flat_map(done => done.text()))
 
-    for span in line.spans {
-      invariant Reader.unstyled.after(out) is :unstyled
-
-      add_span(edit out, span)
-    }
-
-    out.push('\n')
+    add_line(edit out, line)
   }
 
   out
 }
 
-fn add_span(edit out: Text, span: Span) {
-  proved require is_printable(span.text) and Reader.unstyled.after(out) is :unstyled
-  claim Reader.unstyled.after(out) is :unstyled
+fn add_line(edit out: Text, line: Line) {
+  proved require ends_unstyled(out) and not style_sequences.is_open_after(out)
+  claim ends_unstyled(out)
+  claim style_sequences.shows(out, style_sequences.strip(old out) + line.text())
 
-  if span.style == plain {
-    proof reads_printable(:unstyled, out, span.text)
-    out.add(span.text)
-  } else {
-    out.add("\u{1b}[0")
-    for code in codes(span.style) {
-      invariant Reader.unstyled.after(out) is :after_zero | :in_parameters
+  spec shown = style_sequences.strip(out)
+  for at, span in line.spans {
+    invariant ends_unstyled(out)
+    invariant style_sequences.shows(out, shown + line.spans[..at].flat_map(done => done.text.bytes))
 
-      out.add(";{code}")
-    }
-
-    out.add("m")
-    proof reads_printable(:unstyled, out, span.text)
-    out.add(span.text)
-    prove Reader.unstyled.after(out) is :unstyled | :styled
-    out.add("\u{1b}[0m")
+    add_span(edit out, span)
   }
+
+  out.push('\n')
+}
+
+fn add_span(edit out: Text, span: Span) {
+  proved require ends_unstyled(out) and not style_sequences.is_open_after(out)
+  proved require is_printable(span.text)
+  claim ends_unstyled(out)
+  claim style_sequences.shows(out, style_sequences.strip(old out) + span.text)
+
+  if span.style != plain { add_sequence(edit out, codes(span.style)) }
+  proof reads_printable(:unstyled, out, span.text)
+  proof text_is_shown(style_sequences, out, span.text)
+  out.add(span.text)
+  if span.style != plain { add_sequence(edit out, []) }
+}
+
+// Turns all styling off, and then sets the given codes.
+fn add_sequence(edit out: Text, codes: [u8]) {
+  proved require Reader.unstyled.after(out) is :unstyled | :styled
+  proved require not style_sequences.is_open_after(out)
+  claim Reader.unstyled.after(out) == if codes.is_empty() { :unstyled } else { :styled }
+  claim style_sequences.shows(out, style_sequences.strip(old out))
+
+  out.add("\u{1b}[0")
+  for at, code in codes {
+    invariant Reader.unstyled.after(out) == if at == 0 { :after_zero } else { :in_parameters }
+    invariant style_sequences.is_open_after(out)
+    invariant style_sequences.strip(out) == style_sequences.strip(old out)
+
+    proof inside_is_hidden(style_sequences, out, ";{code}")
+    out.add(";{code}")
+  }
+
+  out.push('m')
 }
 
 fn codes(style: Style) -> List<u8> {

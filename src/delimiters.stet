@@ -28,10 +28,7 @@ pub proof fn text_is_shown(delimiters: Delimiters, before: [u8], text: [u8]) {
   claim delimiters.shows(before + text, delimiters.strip(before) + text)
   decreases text.size
 
-  if text.last() is some(last) {
-    text_is_shown(delimiters, before, text[..text.size - 1])
-    prove before + text == before + text[..text.size - 1] + [last]
-  }
+  if text.size > 0 { text_is_shown(delimiters, before, text[..text.size - 1]) }
 }
 
 pub proof fn inside_is_hidden(delimiters: Delimiters, before: [u8], inside: [u8]) {
@@ -40,8 +37,7 @@ pub proof fn inside_is_hidden(delimiters: Delimiters, before: [u8], inside: [u8]
   claim delimiters.strip(before + inside) == delimiters.strip(before)
   decreases inside.size
 
-  if inside.last() is some(last) {
+  if inside.size > 0 {
     inside_is_hidden(delimiters, before, inside[..inside.size - 1])
-    prove before + inside == before + inside[..inside.size - 1] + [last]
   }
 }

@@ -10,11 +10,7 @@ pub fn write(lines: [Line]) -> Text {
   claim html_tags.shows(result, lines.flat_map(line => line.escaped_text()))
 
   var out = ""
-  for at, line in lines {
-    invariant html_tags.shows(out, lines[..at].flat_map(done => done.escaped_text()))
-
-    add_line(edit out, line)
-  }
+  for line in lines { add_line(edit out, line) }
 
   out
 }

@@ -50,9 +50,7 @@ pub proof fn reads_printable(start: Reader, before: [u8], text: [u8]) {
   size = text.size
   if size >= 2 and text[size - 2] == 0xc2 {
     reads_printable(start, before, text[..size - 2])
-    prove before + text == before + text[..size - 2] + [text[size - 2]] + [text[size - 1]]
   } else if size >= 1 {
     reads_printable(start, before, text[..size - 1])
-    prove before + text == before + text[..size - 1] + [text[size - 1]]
   }
 }

@@ -128,8 +128,6 @@ pub fn Row.into_line(take self, edit room: Size, edit covered: ColumnSet) -> Lin
 
   var line = Line(), column: Size = 0, room_left = try Size.of(room - 1)
   for stroke in take @strokes {
-    invariant room_left == room - line.size()
-
     gap = Size.of(stroke.columns.start - column) else panic("settled strokes don't overlap")
     room_left = try Size.of(room_left - gap - stroke.text.text.size)
     line.add(Printable.spaces(gap), plain)

@@ -14,12 +14,7 @@ pub fn write(lines: [Line]) -> Text {
   claim style_sequences.shows(result, lines.flat_map(line => line.text()))
 
   var out = ""
-  for at, line in lines {
-    invariant ends_unstyled(out)
-    invariant style_sequences.shows(out, lines[..at].flat_map(done => done.text()))
-
-    add_line(edit out, line)
-  }
+  for line in lines { add_line(edit out, line) }
 
   out
 }
@@ -29,10 +24,8 @@ fn add_line(edit out: Text, line: Line) {
   claim ends_unstyled(out)
   claim style_sequences.shows(out, style_sequences.strip(old out) + line.text())
 
-  spec shown = style_sequences.strip(out)
-  for at, span in line.spans {
+  for span in line.spans {
     invariant ends_unstyled(out)
-    invariant style_sequences.shows(out, shown + line.spans[..at].flat_map(done => done.text.bytes))
 
     add_span(edit out, span)
   }
@@ -63,8 +56,6 @@ fn add_sequence(edit out: Text, codes: [u8]) {
   out.add("\u{1b}[0")
   for at, code in codes {
     invariant Reader.unstyled.after(out) == if at == 0 { :after_zero } else { :in_parameters }
-    invariant style_sequences.is_open_after(out)
-    invariant style_sequences.strip(out) == style_sequences.strip(old out)
 
     proof inside_is_hidden(style_sequences, out, ";{code}")
     out.add(";{code}")

@@ -29,9 +29,20 @@ pub fn Printable.spaces(count: Size) -> Printable { Printable { text: " ".repeat
 
 pub fn Printable.add(edit self, more: Printable) { @text.add(more.text) }
 
-// The marks that reorder text count as controls, since they can make a line read as another.
 pub fn Printable.add_unless_control(edit self, char: Char) {
-  if not char.is_unsafe_to_print() { @text.push_char(char) }
+  if not is_control(char) { @text.push_char(char) }
+}
+
+// `Char.is_unsafe_to_print` would also drop some private-use characters, which a log may show.
+fn is_control(char: Char) -> Bool {
+  match Int(char) {
+    0x00..=0x1f | 0x7f..=0x9f => true
+    // The line and paragraph separators.
+    0x2028 | 0x2029 => true
+    // The marks that reorder text, which can make a line read as another.
+    0x061c | 0x200e | 0x200f | 0x202a..=0x202e | 0x2066..=0x2069 => true
+    else => false
+  }
 }
 
 // Counts columns a character at a time, as most terminals do, even in an emoji made of several.
@@ -45,5 +56,7 @@ pub fn Printable.width(self) -> Size {
 
 expect Printable.of("e\u{301} 世界").width() == 6
 expect Printable.of("café 世界").text == "café 世界"
+expect Printable.of("\u{a0}\u{200d}\u{10fe80}").text == "\u{a0}\u{200d}\u{10fe80}"
+expect Printable.of("\u{0}\u{1f}\u{80}\u{9f}\u{61c}\u{200e}\u{200f}\u{2066}\u{2069}").text == ""
 expect Printable.of("a\u{7f}b\u{9b}c\u{202e}d\u{2028}").text == "abcd"
 expect Printable.of(['a', 0x9b, 'b', 0xe4, 0xb8]).text == "a\u{fffd}b\u{fffd}"

@@ -58,6 +58,24 @@ static void test_limits_and_ranges(void) {
   flatlog_drop_Log(&log);
 }
 
+static void test_memory_can_be_capped(void) {
+  static uint8_t newlines[1 << 20];
+  memset(newlines, '\n', sizeof newlines);
+  flatlog_Bytes too_many_lines = {newlines, sizeof newlines};
+  flatlog_Log log;
+  flatlog_Heap lost = {.limit = 1 << 20};
+  assert(flatlog_TRY(&lost, flatlog_flatten(too_many_lines, 1000, &log)) == flatlog_OUT_OF_MEMORY);
+
+  // Two megabytes of redraws fit in a heap that's half as large.
+  static uint8_t redraws[2 << 20];
+  for (size_t at = 0; at < sizeof redraws; at += 4) memcpy(redraws + at, "50%\r", 4);
+  flatlog_Bytes one_bar = {redraws, sizeof redraws};
+  flatlog_Heap heap = {.limit = 1 << 20};
+  assert(flatlog_TRY(&heap, flatlog_flatten(one_bar, 1000, &log)) == flatlog_RETURNED);
+  assert(flatlog_Log_line_count(&log) == 1);
+  assert(flatlog_TRY(&heap, flatlog_drop_Log(&log)) == flatlog_RETURNED);
+}
+
 static void *write_excerpts(void *log) {
   for (int round = 0; round < 2000; round++) {
     expect_excerpt(flatlog_Log_terminal_text(log, 1, 2), "\033[0;1;31m100%\033[0m <ok>\n");
@@ -81,5 +99,6 @@ static void test_threads_share_a_log(void) {
 int main(void) {
   test_spans_outlive_the_input();
   test_limits_and_ranges();
+  test_memory_can_be_capped();
   test_threads_share_a_log();
 }

@@ -18,3 +18,24 @@
 4. Nothing in a log becomes markup in my page.
 5. No cursor movement, or anything else in a log, grows the result past my limit.
 6. No log, however damaged, crashes or hangs my server.
+
+## Other rules
+- The terminal is endlessly wide and tall. Nothing wraps, and a move up stops at the first line.
+- A newline also returns to the first column. A move up by `ESC[nA` or `ESC M` keeps its column, and
+  one by `ESC[nF` doesn't.
+- A tab moves to the next multiple of 8 columns, and erases nothing.
+- A gap left by a tab, a move or an erasure becomes unstyled spaces, or nothing at a line's end.
+  Spaces that a program wrote are kept.
+- Empty lines at the end are dropped, from the cursor's last line down.
+- A line that doesn't fit in the limit is left out whole, along with all that follow it.
+- The styles are 16, 256 and 24-bit colors, bold, dim, italic, underline, inverse, hidden and
+  strikethrough. Blinking, an underline's shape and color, and colors that are out of range are ignored.
+- Bytes that aren't UTF-8 become U+FFFD. U+0080 to U+009F, the Unicode line separators and the marks
+  that reorder text are discarded, each by itself.
+- A wide character takes two columns, and disappears if either is overwritten or erased.
+- An accent or other character with no width joins the one that was last written on its line, if the
+  cursor is just after that. Otherwise it's dropped.
+- A link keeps its text and loses its address.
+- A sequence that's cut off is discarded, and never hides the next line.
+- Every line of an excerpt ends with a newline. Terminal text assumes that styling is off before it,
+  so unstyled lines have no escapes at all.

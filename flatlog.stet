@@ -3,11 +3,13 @@
 // A panic would end the server that calls this, so each index and sum has to be proved safe.
 must only panic explicitly
 
-import ./src/delimiters { html_tags, style_sequences }
+import ./src/delimiters { html_tags }
+import ./src/display { displays, line_cells }
 import ./src/html
 import ./src/line { Line, Span }
 import ./src/reader { ends_unstyled }
 import ./src/screen { Screen }
+import ./src/style { plain }
 import ./src/terminal
 
 // The final lines of a log, which count from 0. Nothing changes them once they're made.
@@ -45,13 +47,14 @@ export fn Log.spans(self, line: Int) -> [Span] fails BadRange {
   @lines[line].spans
 }
 
-// Writes the lines from `start` up to but not including `end` for a terminal. Its only controls are
-// newlines and style sequences, and styling is off at the end of each line.
+// Writes the lines from `start` up to but not including `end` for a terminal, each span in its own
+// style. Its only controls are newlines and style sequences, and styling is off at the end of each
+// line.
 export fn Log.terminal_text(self, start: Int, end: Int) -> Text fails BadRange {
   claim succeeds == (0 <= start <= end <= @line_count())
   claim if succeeds { ends_unstyled(result) }
   claim if succeeds {
-    style_sequences.shows(result, @lines[start..end].flat_map(line => line.text()))
+    displays(result, @lines[start..end].flat_map(line => line_cells(line)), plain)
   }
 
   @check_range(start, end)

@@ -4,7 +4,6 @@
 pub data Delimiters { open: u8, close: u8 }
 
 pub const html_tags = Delimiters { open: '<', close: '>' }
-pub const style_sequences = Delimiters { open: 0x1b, close: 'm' }
 
 pub spec fn Delimiters.is_open_after(self, bytes: [u8]) -> Bool {
   last = bytes.last() else return false

@@ -3,7 +3,9 @@
 // Each span turns its own style on and then off, so no line depends on the one before it, and text
 // that's later cut at a line's end is still safe to show.
 
-import ./delimiters { inside_is_hidden, style_sequences, text_is_shown }
+import ./display {
+  Pen, cells, digits_are_read, display_after, displays, line_cells, pen_after, text_is_displayed,
+}
 import ./printable { is_printable }
 import ./reader { Reader, ends_unstyled, reads_printable }
 import ./line { Line, Span }
@@ -11,21 +13,32 @@ import ./style { Color, Style, plain }
 
 pub fn write(lines: [Line]) -> Text {
   claim ends_unstyled(result)
-  claim style_sequences.shows(result, lines.flat_map(line => line.text()))
+  claim displays(result, lines.flat_map(line => line_cells(line)), plain)
 
   var out = ""
-  for line in lines { add_line(edit out, line) }
+  for at, line in lines {
+    invariant ends_unstyled(out)
+    invariant displays(out, lines[..at].flat_map(done => line_cells(done)), plain)
+
+    add_line(edit out, line)
+  }
 
   out
 }
 
 fn add_line(edit out: Text, line: Line) {
-  proved require ends_unstyled(out) and not style_sequences.is_open_after(out)
+  spec shown = display_after(old out).shown
+  proved require ends_unstyled(out) and displays(out, shown, plain)
   claim ends_unstyled(out)
-  claim style_sequences.shows(out, style_sequences.strip(old out) + line.text())
+  claim displays(out, shown + line_cells(line), plain)
 
-  for span in line.spans {
+  for at, span in line.spans {
     invariant ends_unstyled(out)
+    invariant displays(
+      out,
+      shown + line.spans[..at].flat_map(done => cells(done.text, done.style)),
+      plain,
+    )
 
     add_span(edit out, span)
   }
@@ -34,14 +47,15 @@ fn add_line(edit out: Text, line: Line) {
 }
 
 fn add_span(edit out: Text, span: Span) {
-  proved require ends_unstyled(out) and not style_sequences.is_open_after(out)
+  spec shown = display_after(old out).shown
+  proved require ends_unstyled(out) and displays(out, shown, plain)
   proved require is_printable(span.text)
   claim ends_unstyled(out)
-  claim style_sequences.shows(out, style_sequences.strip(old out) + span.text)
+  claim displays(out, shown + cells(span.text, span.style), plain)
 
   if span.style != plain { add_sequence(edit out, codes(span.style)) }
   proof reads_printable(:unstyled, out, span.text)
-  proof text_is_shown(style_sequences, out, span.text)
+  proof text_is_displayed(out, span.text)
   out.add(span.text)
   if span.style != plain { add_sequence(edit out, []) }
 }
@@ -49,15 +63,20 @@ fn add_span(edit out: Text, span: Span) {
 // Turns all styling off, and then sets the given codes.
 fn add_sequence(edit out: Text, codes: [u8]) {
   proved require Reader.unstyled.after(out) is :unstyled | :styled
-  proved require not style_sequences.is_open_after(out)
+  proved require display_after(out).code is none and display_after(out).pen.awaiting is :code
+  proved require pen_after(codes).awaiting is :code
   claim Reader.unstyled.after(out) == if codes.is_empty() { :unstyled } else { :styled }
-  claim style_sequences.shows(out, style_sequences.strip(old out))
+  claim displays(out, display_after(old out).shown, pen_after(codes).style)
 
   out.add("\u{1b}[0")
   for at, code in codes {
     invariant Reader.unstyled.after(out) == if at == 0 { :after_zero } else { :in_parameters }
+    invariant display_after(out).shown == display_after(old out).shown
+    invariant display_after(out).code is some(last)
+      and display_after(out).pen.next(last) == pen_after(codes[..at])
 
-    proof inside_is_hidden(style_sequences, out, ";{code}")
+    proof digits_are_read(out + [';'], signed_decimal(code))
+    proof decimal_back(code)
     out.add(";{code}")
   }
 
@@ -65,14 +84,22 @@ fn add_sequence(edit out: Text, codes: [u8]) {
 }
 
 fn codes(style: Style) -> List<u8> {
+  claim pen_after(result) == Pen { style }
+
+  spec uncolored = Style { ..style, foreground: :unset, background: :unset }
   var codes = List<u8>()
   if style.is_bold { codes.push(1) }
   if style.is_dim { codes.push(2) }
   if style.is_italic { codes.push(3) }
   if style.is_underlined { codes.push(4) }
+
+  // Stopping halfway spares the proof from trying all 128 mixes.
+  spec halfway = Style { ..uncolored, is_inverse: false, is_hidden: false, is_struck: false }
+  prove pen_after(codes) == Pen { style: halfway }
   if style.is_inverse { codes.push(7) }
   if style.is_hidden { codes.push(8) }
   if style.is_struck { codes.push(9) }
+  prove pen_after(codes) == Pen { style: uncolored }
   add_color_codes(edit codes, style.foreground, :foreground)
   add_color_codes(edit codes, style.background, :background)
   codes
@@ -84,6 +111,11 @@ table Layer  | first_basic: u8 | first_bright: u8 | extended: u8 {
 }
 
 fn add_color_codes(edit codes: List<u8>, color: Color, layer: Layer) {
+  spec before = pen_after(old codes)
+  proved require before.awaiting is :code
+  spec after = before.colored(if layer is :foreground { :front } else { :back }, color)
+  claim pen_after(codes) == if color is :unset { before } else { after }
+
   match color {
     :unset => {}
     :palette(index) if index < 8 => codes.push(layer.first_basic + index)

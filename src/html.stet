@@ -1,8 +1,10 @@
 // Writes lines as HTML, for the inside of a `<pre>`. It needs no style sheet.
 
+import codec
 import ./delimiters { html_tags, inside_is_hidden, text_is_shown }
 import ./line { Line, Span }
-import ./style { Color, Style, plain }
+import ./palette { palette_color }
+import ./style { Color, Rgb, Style, plain }
 
 // Each line has an element of its own. Besides giving a page something to number, that keeps an
 // empty first line, since a browser drops a newline that comes straight after `<pre>`.
@@ -95,29 +97,9 @@ fn css(style: Style) -> Text {
 fn css_color(color: Color) -> Text? {
   match color {
     :unset => none
-    :palette(index) => palette_color(index)
-    :rgb(rgb) => hex_color(rgb.red, rgb.green, rgb.blue)
+    :palette(index) => hex_color(palette_color(index))
+    :rgb(rgb) => hex_color(rgb)
   }
 }
 
-// These are softer than xterm's own, whose blue can't be read on a dark page.
-const first_sixteen: [Str; 16] = [
-  "#000000", "#cd3131", "#0dbc79", "#c7a500", "#2472c8", "#bc3fbc", "#11a8cd", "#e5e5e5",
-  "#767676", "#f14c4c", "#23d18b", "#e5c510", "#3b8eea", "#d670d6", "#29b8db", "#ffffff",
-]
-
-const cube_levels: [Int; 6] = [0, 95, 135, 175, 215, 255]
-
-// After the first sixteen come xterm's 6 by 6 by 6 cube of colors, and then its 24 grays.
-fn palette_color(index: u8) -> Text {
-  if index < 16 { return first_sixteen[index] }
-  if index < 232 {
-    place = index - 16
-    return hex_color(cube_levels[place / 36], cube_levels[place / 6 % 6], cube_levels[place % 6])
-  }
-
-  gray = 8 + 10 * (index - 232)
-  hex_color(gray, gray, gray)
-}
-
-fn hex_color(red: Int, green: Int, blue: Int) -> Text { "#{red.hex(2)}{green.hex(2)}{blue.hex(2)}" }
+fn hex_color(rgb: Rgb) -> Text { "#{codec.hex([rgb.red, rgb.green, rgb.blue])}" }

@@ -1,6 +1,6 @@
-import ./style { Rgb }
+fn palette_css(index: u8) -> Text { hex_color(palette_color(index)) }
 
-test palette_color {
+test palette_css {
   0   => "#000000"
   9   => "#f14c4c"
   15  => "#ffffff"

@@ -3,10 +3,10 @@
 // A panic would end the server that calls this, so each index and sum has to be proved safe.
 must only panic explicitly
 
-import ./src/delimiters { html_tags }
 import ./src/display { displays, line_cells }
 import ./src/html
 import ./src/line { Line, Span }
+import ./src/page { line_marks, renders }
 import ./src/reader { ends_unstyled }
 import ./src/screen { Screen }
 import ./src/style { plain }
@@ -61,11 +61,12 @@ export fn Log.terminal_text(self, start: Int, end: Int) -> Text fails BadRange {
   terminal.write(@lines[start..end])
 }
 
-// Writes the lines from `start` up to but not including `end` as HTML, to go inside a `<pre>`.
+// Writes the lines from `start` up to but not including `end` as HTML, to go inside a `<pre>`. Its
+// only elements are spans, and it closes them all.
 export fn Log.html(self, start: Int, end: Int) -> Text fails BadRange {
   claim succeeds == (0 <= start <= end <= @line_count())
   claim if succeeds {
-    html_tags.shows(result, @lines[start..end].flat_map(line => line.escaped_text()))
+    renders(result, @lines[start..end].flat_map(line => line_marks(line)), :between_lines)
   }
 
   @check_range(start, end)

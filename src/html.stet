@@ -1,10 +1,12 @@
 // Writes lines as HTML, for the inside of a `<pre>`. It needs no style sheet.
 
 import codec
-import ./delimiters { html_tags, inside_is_hidden, text_is_shown }
 import ./line { Line, Span }
 import ./look {
   Look, Paint, declaration_is_read, is_inert, look_of, paint_of, read_css, read_paint,
+}
+import ./page {
+  line_marks, look_in, page_after, renders, span_marks, tag_is_read, text_is_rendered,
 }
 import ./palette { palette_color }
 import ./style { Color, Rgb, Style, plain }
@@ -12,25 +14,26 @@ import ./style { Color, Rgb, Style, plain }
 // Each line has an element of its own. Besides giving a page something to number, that keeps an
 // empty first line, since a browser drops a newline that comes straight after `<pre>`.
 pub fn write(lines: [Line]) -> Text {
-  claim html_tags.shows(result, lines.flat_map(line => line.escaped_text()))
+  claim renders(result, lines.flat_map(line => line_marks(line)), :between_lines)
 
   var out = ""
-  for line in lines { add_line(edit out, line) }
+  for at, line in lines {
+    invariant renders(out, lines[..at].flat_map(done => line_marks(done)), :between_lines)
+
+    add_line(edit out, line)
+  }
 
   out
 }
 
 fn add_line(edit out: Text, line: Line) {
-  proved require not html_tags.is_open_after(out)
-  claim html_tags.shows(out, html_tags.strip(old out) + line.escaped_text())
+  spec shown = page_after(old out).shown
+  proved require renders(out, shown, :between_lines)
+  claim renders(out, shown + line_marks(line), :between_lines)
 
-  spec shown = html_tags.strip(out)
   add_tag(edit out, `span class="line"`)
   for at, span in line.spans {
-    invariant html_tags.shows(
-      out,
-      shown + line.spans[..at].flat_map(done => done.text.html_escaped()),
-    )
+    invariant renders(out, shown + line.spans[..at].flat_map(done => span_marks(done)), :in_line)
 
     add_span(edit out, span)
   }
@@ -40,33 +43,33 @@ fn add_line(edit out: Text, line: Line) {
 }
 
 fn add_span(edit out: Text, span: Span) {
-  proved require not html_tags.is_open_after(out)
-  claim html_tags.shows(out, html_tags.strip(old out) + span.text.html_escaped())
+  spec shown = page_after(old out).shown
+  proved require renders(out, shown, :in_line)
+  claim renders(out, shown + span_marks(span), :in_line)
 
   if span.style != plain { add_tag(edit out, styled_tag(span.style)) }
   proof html_reads_back(span.text)
-  proof text_is_shown(html_tags, out, span.text.html_escaped())
+  proof text_is_rendered(out, span.text.html_escaped(), look_of(span.style))
   out.add_html_escaped(span.text)
   if span.style != plain { add_tag(edit out, "/span") }
 }
 
 fn add_tag(edit out: Text, inside: Str) {
-  proved require not html_tags.is_open_after(out) and every byte in inside.bytes { byte != '>' }
-  claim html_tags.shows(out, html_tags.strip(old out))
+  spec before = page_after(old out)
+  proved require before.tag is none and every byte in inside.bytes { byte != '>' }
+  claim renders(out, before.shown, before.place.after_tag(inside))
 
   out.push('<')
-  proof inside_is_hidden(html_tags, out, inside)
+  proof tag_is_read(out, inside)
   out.add(inside)
   out.push('>')
 }
 
 fn styled_tag(style: Style) -> Text {
+  claim look_in(result) == some(look_of(style))
   claim every byte in result.bytes { byte != '>' }
 
-  var tag = `span style="`
-  tag.add(css(style))
-  tag.push('"')
-  tag
+  `span style="` + css(style) + `"`
 }
 
 // Inverse text needs the page's own colors, which a page can give in these two variables.

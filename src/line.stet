@@ -12,10 +12,6 @@ pub type Line { pub readonly spans: List<Span> = [] }
 // The bytes that a line counts for against the caller's limit: its text, and one for its end.
 pub spec fn Line.size(self) -> Int { @spans.sum(span => span.text.size) + 1 }
 
-pub spec fn Line.escaped_text(self) -> [u8] {
-  @spans.flat_map(span => span.text.html_escaped()) + ['\n']
-}
-
 pub fn Line.new() -> Line { Line {} }
 
 pub fn Line.add(edit self, take more: Printable, style: Style) {

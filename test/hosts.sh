@@ -3,12 +3,14 @@
 set -eu
 
 stet build --lib c flatlog.stet -o dist/c
-for program in excerpt test_api test_large; do
+sed -n '/^```c$/,/^```$/p' README.md | grep -v '^```' > dist/c/readme_example.c
+for program in excerpt test_api test_large test_readme; do
   cc -O2 -Wall -Wextra -Werror -iquote dist/c hosts/c/$program.c dist/c/libflatlog.a -pthread -o dist/$program
 done
 
 dist/test_api
 dist/test_large
+dist/test_readme
 
 # Usage: expect STATUS OUTPUT ARGUMENTS...
 expect() {
@@ -27,3 +29,15 @@ expect 2 '' text 1 3
 expect 2 '' text 0 x
 expect 2 '' pdf
 expect 2 ''
+
+# A log that needs more memory than the cap is refused, and doesn't abort the sample caller. Newlines
+# run out as they're flattened, and quotes as they're written.
+cc -O2 -DMAX_MEMORY=64000000 -iquote dist/c hosts/c/excerpt.c dist/c/libflatlog.a -pthread -o dist/capped
+for byte in '\n' '"'; do
+  status=0
+  got=$(head -c 10000000 /dev/zero | tr '\0' "$byte" | dist/capped html 2>&1) || status=$?
+  if [ "$status" != 4 ] || [ "$got" != "excerpt: the library stopped (Memory), with a cap of 64000000 bytes" ]; then
+    echo "excerpt of 10 MB of $byte: exited with $status" >&2
+    exit 1
+  fi
+done

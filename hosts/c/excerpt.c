@@ -2,7 +2,8 @@
 //
 //     excerpt html|text [START END] < build.log
 //
-// Exits with 1 if it can't read or write, 2 for bad arguments, and 3 if lines were left out.
+// Exits with 1 if it can't read or write, 2 for bad arguments, 3 if lines were left out, and 4 if the
+// log takes too much memory.
 #include "flatlog.h"
 
 #include <errno.h>
@@ -12,6 +13,18 @@
 #include <string.h>
 
 static const uint64_t max_bytes = 256 << 20;
+
+// `max_bytes` doesn't limit the memory that a log takes. Without a cap and flatlog_TRY, one with very
+// many lines could use it all up, which aborts the process.
+#ifndef MAX_MEMORY
+#define MAX_MEMORY ((size_t)2 << 30)
+#endif
+static flatlog_Heap heap = {.limit = MAX_MEMORY};
+
+static int report_stop(void) {
+  fprintf(stderr, "excerpt: the library stopped (%s), with a cap of %zu bytes\n", flatlog_stopped(), heap.limit);
+  return 4;
+}
 
 static bool parse_line_number(const char *text, int64_t *number) {
   char *end;
@@ -37,9 +50,21 @@ static uint8_t *read_all(FILE *file, size_t *size) {
   return NULL;
 }
 
+// flatlog_TRY uses setjmp, so each call has a small function whose variables a jump can't spoil.
+static bool try_flatten(flatlog_Bytes captured, flatlog_Log *log) {
+  return flatlog_TRY(&heap, flatlog_flatten(captured, max_bytes, log)) == flatlog_RETURNED;
+}
+
+static bool try_excerpt(const flatlog_Log *log, bool as_html, int64_t start, int64_t end,
+                        flatlog_TextOrBadRange *excerpt) {
+  return flatlog_TRY(&heap, *excerpt = as_html ? flatlog_Log_html(log, start, end)
+                                               : flatlog_Log_terminal_text(log, start, end)) ==
+         flatlog_RETURNED;
+}
+
 static int write_excerpt(const flatlog_Log *log, bool as_html, int64_t start, int64_t end) {
-  flatlog_TextOrBadRange excerpt =
-      as_html ? flatlog_Log_html(log, start, end) : flatlog_Log_terminal_text(log, start, end);
+  flatlog_TextOrBadRange excerpt;
+  if (!try_excerpt(log, as_html, start, end, &excerpt)) return report_stop();
   if (excerpt.kind == flatlog_TextOrBadRange_failed) {
     fprintf(stderr, "excerpt: need 0 <= START <= END <= %" PRId64 "\n", excerpt.failed.line_count);
     return 2;
@@ -47,7 +72,6 @@ static int write_excerpt(const flatlog_Log *log, bool as_html, int64_t start, in
 
   // The text has no zero byte after it, so it's written by its size.
   if (excerpt.ok.size > 0) fwrite(excerpt.ok.data, 1, excerpt.ok.size, stdout);
-  flatlog_drop_Text(&excerpt.ok);
   if (fflush(stdout) != 0 || ferror(stdout)) {
     perror("excerpt: can't write");
     return 1;
@@ -72,18 +96,20 @@ int main(int argc, char **argv) {
   }
 
   flatlog_Log log;
-  flatlog_flatten((flatlog_Bytes){captured, size}, max_bytes, &log);
+  bool is_flattened = try_flatten((flatlog_Bytes){captured, size}, &log);
   free(captured);  // The log has its own copy of what it needs.
+  if (!is_flattened) return report_stop();
 
+  // This is read first, since the log is lost with its heap if the excerpt runs out of memory.
+  int64_t omitted = flatlog_Log_omitted_line_count(&log);
   if (!has_range) end = flatlog_Log_line_count(&log);
   int status = write_excerpt(&log, strcmp(argv[1], "html") == 0, start, end);
 
-  int64_t omitted = flatlog_Log_omitted_line_count(&log);
   if (omitted > 0) {
     fprintf(stderr, "excerpt: too large, so the last %" PRId64 " lines were left out\n", omitted);
     if (status == 0) status = 3;
   }
 
-  flatlog_drop_Log(&log);
+  flatlog_free_heap(&heap);  // This frees the log and its excerpt.
   return status;
 }

@@ -76,12 +76,57 @@ static void test_memory_can_be_capped(void) {
   assert(flatlog_TRY(&heap, flatlog_drop_Log(&log)) == flatlog_RETURNED);
 }
 
+// An allocator that gives out a set number of blocks, and counts those that haven't come back.
+typedef struct {
+  int left, held;
+} Blocks;
+
+static void *allocate(void *context, size_t size) {
+  Blocks *blocks = context;
+  if (blocks->left == 0) return NULL;
+  blocks->left--, blocks->held++;
+  return malloc(size);
+}
+
+static void release(void *context, void *block) {
+  ((Blocks *)context)->held--;
+  free(block);
+}
+
+static void test_any_allocation_can_fail(void) {
+  static char captured[200 * (sizeof sample - 1) + 1];
+  for (int i = 0; i < 200; i++) strcat(captured, sample);
+
+  for (volatile int allowed = 0;; allowed++) {
+    Blocks blocks = {.left = allowed};
+    flatlog_Heap heap = {.allocate = allocate, .release = release, .context = &blocks};
+    flatlog_Log log;
+    flatlog_TryStatus status = flatlog_TRY(&heap, flatlog_flatten(bytes_of(captured), UINT64_MAX, &log));
+    if (status == flatlog_RETURNED) status = flatlog_TRY(&heap, flatlog_Log_html(&log, 0, 401));
+    if (status == flatlog_RETURNED) status = flatlog_TRY(&heap, flatlog_Log_terminal_text(&log, 0, 401));
+    if (status == flatlog_RETURNED) {
+      flatlog_free_heap(&heap);
+      assert(allowed > 0 && blocks.held == 0);
+      return;
+    }
+
+    assert(status == flatlog_OUT_OF_MEMORY && blocks.held == 0);
+  }
+}
+
 static void *write_excerpts(void *log) {
   for (int round = 0; round < 2000; round++) {
     expect_excerpt(flatlog_Log_terminal_text(log, 1, 2), "\033[0;1;31m100%\033[0m <ok>\n");
     expect_excerpt(flatlog_Log_html(log, 1, 2),
                    "<span class=\"line\"><span style=\"color:#cd3131;font-weight:bold;\">100%</span>"
                    " &lt;ok&gt;</span>\n");
+
+    // One thread's running out of memory harms neither the log nor the others.
+    flatlog_Heap tiny = {.limit = 1}, ample = {.limit = 1 << 20};
+    assert(flatlog_TRY(&tiny, flatlog_Log_html(log, 0, 3)) == flatlog_OUT_OF_MEMORY);
+    assert(flatlog_TRY(&ample, expect_excerpt(flatlog_Log_terminal_text(log, 0, 1), "\033[0;1;31merror\033[0m\n")) ==
+           flatlog_RETURNED);
+    flatlog_free_heap(&ample);
   }
 
   return NULL;
@@ -100,5 +145,6 @@ int main(void) {
   test_spans_outlive_the_input();
   test_limits_and_ranges();
   test_memory_can_be_capped();
+  test_any_allocation_can_fail();
   test_threads_share_a_log();
 }

@@ -1,0 +1,71 @@
+// Checks how much memory each kind of log takes, by flattening it and writing all of it as HTML in a
+// capped heap. README.md quotes these budgets, which are up to a quarter above what was measured.
+#include "flatlog.h"
+
+#include <stdio.h>
+#include <string.h>
+
+enum { million = 1000 * 1000, fixed_bytes = 32 * 1000 };
+
+typedef struct {
+  const char *name;
+  const char *repeated;
+  double bytes_per_byte;  // The heap's cap for each byte of the log, on top of `fixed_bytes`.
+} Kind;
+
+static const Kind kinds[] = {
+    {"plain lines", "gcc -O2 -Wall -c src/some/module.c -o build/some/module.o\n", 8},
+    {"colored lines", "\033[1;32m   Compiling\033[0m some-crate v1.2.3 (crates/some-crate)\n", 17},
+    {"one bar", "\033[36mBuilding\033[0m [████████░░░░░░░░] 12/99\r", 0},
+    {"two bars", "\033[2Ka 50%\n\033[2Kb 50%\n\033[2A", 0},
+    {"discarded controls", "\033[?25l\033]0;title\a", 0},
+    {"one long line", "x", 3.5},
+    {"a color for each letter", "\033[31mx\033[32my", 64},
+    {"empty lines", "\n", 150},
+    {"one-letter lines", "x\n", 150},
+    {"a tab before each letter", "\tx", 190},
+};
+
+static uint8_t captured[4 * million];
+static size_t size;
+
+static void add(const char *text, size_t count) {
+  size_t length = strlen(text);
+  for (size_t i = 0; i < count; i++, size += length) memcpy(captured + size, text, length);
+}
+
+static void flatten_and_write(uint64_t max_bytes) {
+  flatlog_Log log;
+  flatlog_flatten((flatlog_Bytes){captured, size}, max_bytes, &log);
+  flatlog_Log_html(&log, 0, flatlog_Log_line_count(&log));
+}
+
+// Says whether what was added fits, and starts a new log.
+static bool fits(const char *name, uint64_t max_bytes, size_t max_memory) {
+  flatlog_Heap heap = {.limit = max_memory};
+  bool has_returned = flatlog_TRY(&heap, flatten_and_write(max_bytes)) == flatlog_RETURNED;
+  if (!has_returned) fprintf(stderr, "%zu bytes of %s don't fit in %zu\n", size, name, max_memory);
+  flatlog_free_heap(&heap);
+  size = 0;
+  return has_returned;
+}
+
+int main(void) {
+  bool all_fit = true;
+
+  // Lists grow by doubling, so these sizes cover a whole doubling.
+  for (const Kind *kind = kinds; kind < kinds + sizeof kinds / sizeof *kinds; kind++) {
+    for (size_t wanted = million / 2; wanted <= million; wanted += million / 32) {
+      add(kind->repeated, wanted / strlen(kind->repeated));
+      all_fit &= fits(kind->name, UINT64_MAX, fixed_bytes + (size_t)(kind->bytes_per_byte * size));
+    }
+  }
+
+  // This asks for 80 GB of gaps, and those past the limit are never made.
+  add("\n", 100 * 1000);
+  add("\t", 100 * 1000);
+  add("\033[Ax\b", 100 * 1000);
+  all_fit &= fits("climbing", 2 * million, 22 * million);
+
+  return all_fit ? 0 : 1;
+}

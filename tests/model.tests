@@ -3,7 +3,7 @@
 
 import random
 import /flatlog { flatten }
-import /src/style { Color, Style }
+import /src/style { Color, Rgb, Style }
 
 table Glyph | text: Str | width: Int {
   letter    | "a"       | 1
@@ -17,10 +17,45 @@ table Glyph | text: Str | width: Int {
 
 type Few = Int where 1 <= it <= 3
 
+table Effect | on: Int | off: Int {
+  bold       | 1       | 22
+  dim        | 2       | 22
+  italic     | 3       | 23
+  underline  | 4       | 24
+  inverse    | 7       | 27
+  hidden     | 8       | 28
+  strike     | 9       | 29
+}
+
+fn turn(edit style: Style, effect: Effect, is_on: Bool) {
+  match effect {
+    :bold | :dim if not is_on => (style.is_bold, style.is_dim) = (false, false)
+    :bold => style.is_bold = true
+    :dim => style.is_dim = true
+    :italic => style.is_italic = is_on
+    :underline => style.is_underlined = is_on
+    :inverse => style.is_inverse = is_on
+    :hidden => style.is_hidden = is_on
+    :strike => style.is_struck = is_on
+  }
+}
+
+table Ink | foreground: Str | background: Str | color: Color {
+  own     | "39"            | "49"            | :unset
+  red     | "31"            | "41"            | :palette(1)
+  green   | "32"            | "42"            | :palette(2)
+  yellow  | "33"            | "43"            | :palette(3)
+  bright  | "94"            | "104"           | :palette(12)
+  indexed | "38;5;208"      | "48:5:208"      | :palette(208)
+  direct  | "38:2::1:2:3"   | "48;2;1;2;3"    | :rgb(Rgb { red: 1, green: 2, blue: 3 })
+}
+
 type Step =
   | write(Glyph)
-  | color(Few)
-  | bold
+  | foreground(Ink)
+  | background(Ink)
+  | turn_on(Effect)
+  | turn_off(Effect)
   | reset
   | newline
   | carriage_return
@@ -36,8 +71,10 @@ type Step =
 fn Step.bytes(self) -> Text {
   match self {
     :write(glyph) => glyph.text
-    :color(index) => "\u{1b}[3{index}m"
-    :bold => "\u{1b}[1m"
+    :foreground(ink) => "\u{1b}[{ink.foreground}m"
+    :background(ink) => "\u{1b}[{ink.background}m"
+    :turn_on(effect) => "\u{1b}[{effect.on}m"
+    :turn_off(effect) => "\u{1b}[{effect.off}m"
     :reset => "\u{1b}[0m"
     :newline => "\n"
     :carriage_return => "\r"
@@ -107,8 +144,10 @@ fn model_lines(steps: [Step]) -> List<List<Look>> {
         grid[y].write(x, glyph, style)
         x += glyph.width
       }
-      :color(index) => style.foreground = Color.palette(u8(index))
-      :bold => style.is_bold = true
+      :foreground(ink) => style.foreground = ink.color
+      :background(ink) => style.background = ink.color
+      :turn_on(effect) => turn(edit style, effect, true)
+      :turn_off(effect) => turn(edit style, effect, false)
       :reset => style = Style {}
       :newline => (y, x) = (y + 1, 0)
       :carriage_return => x = 0
@@ -150,10 +189,12 @@ test "any steps give the model's lines" (steps: List<Step>, max_bytes: u8) {
 // crowded.
 fn crowded_step(edit rng: random.Rng) -> Step {
   few = Few(rng.below(3) + 1)
-  match rng.below(60) {
+  ink = Ink.all[rng.below(Ink.all.size)]
+  effect = Effect.all[rng.below(Effect.all.size)]
+  match rng.below(66) {
     0..=29 => :write(Glyph.all[rng.below(Glyph.all.size)])
-    30..=33 => :color(few)
-    34 => :bold
+    30..=33 => :foreground(ink)
+    34 | 59..=61 => :turn_on(effect)
     35..=36 => :reset
     37..=39 => :newline
     40..=43 => :carriage_return
@@ -164,6 +205,8 @@ fn crowded_step(edit rng: random.Rng) -> Step {
     56 => :erase_to_end
     57 => :erase_through_cursor
     58 => :erase_line
+    62..=63 => :turn_off(effect)
+    64 => :background(ink)
     else => :hide_cursor
   }
 }

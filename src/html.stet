@@ -17,11 +17,7 @@ pub fn write(lines: [Line]) -> Text {
   claim renders(result, lines.flat_map(line => line_marks(line)), :between_lines)
 
   var out = ""
-  for at, line in lines {
-    invariant renders(out, lines[..at].flat_map(done => line_marks(done)), :between_lines)
-
-    add_line(edit out, line)
-  }
+  for line in lines { add_line(edit out, line) }
 
   out
 }
@@ -142,6 +138,5 @@ fn css_color(color: Color) -> Text? {
 fn hex_color(rgb: Rgb) -> Text {
   claim is_inert(result) and read_paint(result) == some(:rgb(rgb))
 
-  proof codec.hex_digits_match_bytes([rgb.red, rgb.green, rgb.blue])
   "#{codec.hex([rgb.red, rgb.green, rgb.blue])}"
 }

@@ -17,7 +17,6 @@ pub fn write(lines: [Line]) -> Text {
 
   var out = ""
   for at, line in lines {
-    invariant ends_unstyled(out)
     invariant displays(out, lines[..at].flat_map(done => line_cells(done)), plain)
 
     add_line(edit out, line)

@@ -10,6 +10,9 @@
 - **What does the limit count, and what happens there?** It counts the bytes of the final text, with
   one for each line's end. The first lines that fit are kept whole, and the caller is told how many
   were left out. A failed build's last lines may matter more than its first.
+- **Should a log that takes too much memory still show something?** Rule 6 relies on the server
+  calling inside `flatlog_TRY` with a capped heap, as both samples do. Such a log is then refused
+  whole, even if the lines that fit in the limit would have been small.
 
 ## Rules that must always hold
 1. I see what the terminal showed in the end, with each progress bar in its last state.

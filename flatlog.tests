@@ -63,6 +63,11 @@ test "other controls leave no trace" {
   expect flat("see{csi}2J{csi}H{csi}?25l\u{7}\u{0} {link}{csi}5B{csi}5C!") == "see docs!\n"
 }
 
+test "a picture or a clipboard's contents leaves no trace, even if it has newlines or bells" {
+  string = each("Pq\n#0;2;0;0;0\n#0~~@@vv$-\n", "]52;c;c2Vj\r\ncmV0\r\n", "_one\u{7}two")
+  expect flat("a\u{1b}{string}\u{1b}\\b") == "ab\n"
+}
+
 test "the first lines that fit are kept, and the rest are counted" {
   (max_bytes, kept, omitted) = each(
     (0, "", 3),

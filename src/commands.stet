@@ -28,10 +28,30 @@ const parameters_and_intermediates = ascii_set_where(byte => byte is 0x20..=0x3f
 const numeric_parameters = ascii_set("0123456789;:")
 const string_enders = ascii_set("\u{7}\n\u{18}\u{1a}\u{1b}")
 
+// Whether the first `size` bytes are a control string, and `ESC \` comes next. An escape, a CAN or
+// a SUB would have ended it sooner, and so would a bell if it began with `ESC ]`.
+spec fn is_closed_string(input: [u8], size: Int) -> Bool {
+  2 <= size <= input.size - 2
+    and input[0] == 0x1b
+    and input[1] is ']' | 'P' | 'X' | '^' | '_'
+    and input[size] == 0x1b
+    and input[size + 1] == '\\'
+    and every at in 2..size {
+      input[at] is not 0x18 | 0x1a | 0x1b and not (input[at] == 0x07 and input[1] == ']')
+    }
+}
+
 // Returns the first command in `input`, and the number of bytes that it takes up.
 pub fn first_command(input: [u8]) -> (Command, Int) {
   require input.size > 0
   claim 1 <= result.1 <= input.size
+
+  // Nothing in a closed control string reaches the log, and no other sequence hides a line's end.
+  claim every size in 0..input.size {
+    if is_closed_string(input, size) { result.0 is :discard and result.1 == size }
+  }
+
+  claim if input[..result.1].has('\n') { result.0 is :newline or is_closed_string(input, result.1) }
 
   text_size = input.find_in_or_end(controls)
   if text_size > 0 { return (:print(Printable.of(input[..text_size])), text_size) }

@@ -40,5 +40,7 @@
   cursor is just after that. Otherwise it's dropped.
 - A link keeps its text and loses its address.
 - A sequence that's cut off is discarded, and never hides the next line.
+- A control string, such as a title or a picture, can span lines only if `ESC \` closes it. Any other
+  ends at a bell, or is taken to be cut off at the end of its line.
 - Every line of an excerpt ends with a newline. Terminal text assumes that styling is off before it,
   so unstyled lines have no escapes at all.

@@ -26,7 +26,9 @@ const controls = ascii_set_where(byte => byte < ' ')
 const intermediates = ascii_set_where(byte => byte is 0x20..=0x2f)
 const parameters_and_intermediates = ascii_set_where(byte => byte is 0x20..=0x3f)
 const numeric_parameters = ascii_set("0123456789;:")
-const string_enders = ascii_set("\u{7}\n\u{18}\u{1a}\u{1b}")
+const string_enders = ascii_set("\u{18}\u{1a}\u{1b}")
+const string_enders_and_bell = ascii_set("\u{18}\u{1a}\u{1b}\u{7}")
+const newline_and_bell = ascii_set("\n\u{7}")
 
 // Whether the first `size` bytes are a control string, and `ESC \` comes next. An escape, a CAN or
 // a SUB would have ended it sooner, and so would a bell if it began with `ESC ]`.
@@ -114,12 +116,17 @@ pub fn number(parameter: [u8]) -> Size? {
   if parameter.is_empty() { 0 } else { parameter.parse_size_clamped() }
 }
 
-// Measures a string such as a window's title or a link's address. If it ends with `ESC \`, that's
-// left to be discarded as a sequence of its own.
+// Measures a string such as a window's title, a link's address or a picture. If it ends with
+// `ESC \`, that's left to be discarded as a sequence of its own.
 fn control_string_size(input: [u8]) -> Int {
   require input.size >= 2
   claim 2 <= result <= input.size
 
-  end = 2 + input[2..].find_in_or_end(string_enders)
-  if input.get(end) == bell { end + 1 } else { end }
+  enders = if input[1] == ']' { string_enders_and_bell } else { string_enders }
+  end = 2 + input[2..].find_in_or_end(enders)
+  if input[end..].starts_with("\u{1b}\\") { return end }
+
+  // It may have been cut off, and a later bell may be just a beep, so it only takes its own line.
+  size = 2 + input[2..end].find_in_or_end(newline_and_bell)
+  if input.get(size) == bell { size + 1 } else { size }
 }

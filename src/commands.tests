@@ -61,3 +61,9 @@ test "a sequence that's cut off takes nothing with it" {
   start = each("\u{1b}", "\u{1b}(", "\u{1b}[", "\u{1b}[38;5", "\u{1b}]0;title")
   expect first_command("{start}{each("", "\nnext", "\u{1b}[0m")}") == (:discard, start.size)
 }
+
+test "a string that's cut off isn't closed by a later line's bell or link" {
+  start = "\u{1b}{each("]", "P", "_")}cut"
+  later = each("beep\u{7}", "\u{1b}]8;;http://example.com\u{1b}\\")
+  expect first_command("{start}\nerror\n{later}") == (:discard, start.size)
+}

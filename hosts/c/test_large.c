@@ -86,5 +86,12 @@ int main(void) {
   add("m", 1);
   expect(UINT64_MAX, 1, 0, 2 * million + 2);
 
+  // A million strings that are never closed, and then one of a million lines that is.
+  add("\033Pcut\n", million);
+  add("\033Pq", 1);
+  add("~~@@vv$-\n", million);
+  add("\033\\", 1);
+  expect(UINT64_MAX, million, 0, million);
+
   free(captured);
 }

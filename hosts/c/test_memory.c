@@ -13,11 +13,16 @@ typedef struct {
   double bytes_per_byte;  // The heap's cap for each byte of the log, on top of `fixed_bytes`.
 } Kind;
 
+#define TEN(text) text text text text text text text text text text
+
 static const Kind kinds[] = {
     {"plain lines", "gcc -O2 -Wall -c src/some/module.c -o build/some/module.o\n", 8},
     {"colored lines", "\033[1;32m   Compiling\033[0m some-crate v1.2.3 (crates/some-crate)\n", 17},
     {"one bar", "\033[36mBuilding\033[0m [████████░░░░░░░░] 12/99\r", 0},
     {"two bars", "\033[2Ka 50%\n\033[2Kb 50%\n\033[2A", 0},
+    {"a spinner", "|\b/\b", 0},
+    {"two spinners", "|\n/\n\033[2A", 0},
+    {"a redrawn letter with many accents", "e\033[m" TEN(TEN("\u0301")) "\r", 0},
     {"discarded controls", "\033[?25l\033]0;title\a", 0},
     {"one long line", "x", 3.5},
     {"a color for each letter", "\033[31mx\033[32my", 64},

@@ -77,3 +77,21 @@ test "redraws don't pile up" {
 
   expect text_of(row) == "wait e\u{301}!"
 }
+
+// A stroke is two ranges, a text and a style, which take 72 bytes besides the text's own.
+fn Row.held_bytes(self) -> Int { @strokes.sum(stroke => 72 + stroke.text.text.size) }
+
+data Write { column: u8, letter_count: u8, accent_count: u8 }
+type Frame = List<Write> where it.size <= 8
+
+test "however a row is redrawn, it holds little more than a few frames" (frame: Frame) {
+  frame_bytes = frame.sum(write => 72 + Int(write.letter_count) + 2 * Int(write.accent_count))
+  var row = Row {}
+  for _ in 0..100 {
+    for write in frame {
+      row.put(write.column, "e".repeat(write.letter_count))
+      row.put(Int(write.column) + write.letter_count, "\u{301}".repeat(write.accent_count))
+      expect row.held_bytes() <= 5 * frame_bytes + 2048
+    }
+  }
+}

@@ -160,7 +160,15 @@ fn Piece.bytes(self) -> Text {
   }
 }
 
-test "any excerpt in HTML shows its lines' text and styles" (pieces: List<Piece>) {
+test "any whole log in HTML shows its lines' text and styles" (pieces: List<Piece>) {
+  log = flatten(pieces.map(piece => piece.bytes()).join(""), u64.max_value())
+  expect_excerpt_shows_spans(log, 0, log.line_count())
+}
+
+// The time to read every range grows with the cube of the log's length.
+type ShortLog = List<Piece> where it.size <= 64
+
+test "any excerpt in HTML shows its lines' text and styles" (pieces: ShortLog) {
   log = flatten(pieces.map(piece => piece.bytes()).join(""), u64.max_value())
   for end in 0..=log.line_count() {
     for start in 0..=end { expect_excerpt_shows_spans(log, start, end) }

@@ -19,9 +19,12 @@ type Stroke {
   spared: Columns = all_columns,
 }
 
+// About what a stroke takes in memory besides its text. For a spinner, that's nearly all of it.
+const stroke_bytes = 72
+
 // A row is settled whenever it has doubled, plus this many bytes. So redraws don't pile up in
 // memory, and the time that settling takes stays in proportion to what's written.
-const slack_bytes = 256
+const slack_bytes = 1024
 
 pub type Row { strokes: List<Stroke> = [], bytes_until_settling: i128 = slack_bytes }
 
@@ -46,7 +49,7 @@ pub fn Row.write(
 
   // Settling reorders the strokes, so it comes first: `add_marks` needs the newest to be last.
   if @bytes_until_settling < 0 { @settle(edit covered) }
-  @bytes_until_settling -= text.text.size
+  @bytes_until_settling -= stroke_bytes + text.text.size
   if @strokes.is_empty() { @strokes.reserve_exact(1) }  // Most rows never get a second.
   @strokes.push(Stroke { columns: Columns { start: column, end }, text, style })
 
@@ -56,7 +59,10 @@ pub fn Row.write(
 // An accent can be parted from its letter by a control, as when grep highlights just the letter.
 fn Row.add_marks(edit self, column: Size, marks: Printable) {
   edit last = @strokes.last() else return
-  if last.columns.end == column { last.text.add(marks) }
+  if last.columns.end != column { return }
+
+  last.text.add(marks)
+  @bytes_until_settling -= marks.text.size
 }
 
 pub fn Row.erase_all_but(edit self, spared: Columns) {
@@ -82,7 +88,10 @@ fn Row.settle(edit self, edit covered: ColumnSet) {
   covered.clear()
   visible.sort_by(stroke => stroke.columns.start)
   @bytes_until_settling = slack_bytes
-  for stroke in visible { @bytes_until_settling += stroke.text.text.size }
+  for stroke in visible {
+    @bytes_until_settling += stroke_bytes + stroke.text.text.size
+  }
+
   @strokes = visible
 }
 

@@ -52,6 +52,45 @@ test "other controls are discarded whole" {
   expect first_command("{control}after") == (:discard, control.size)
 }
 
+test "of all the one-byte controls, just four are applied" {
+  for byte in 0..0x20 {
+    input = [u8(byte)]
+    (command, size) = first_command(input)
+    expect size == 1 and (command is not :discard) == (byte is 0x08 | 0x09 | 0x0a | 0x0d)
+  }
+}
+
+test "of all the control sequences, just five are applied" {
+  parameters = each("", "0", "1", "2", "3", "1;1")
+  for final in 0x40..=0x7e {
+    letter = Char(u8(final))
+    sequence = "\u{1b}[{parameters}{letter}"
+    is_applied = match letter {
+      'm' | 'A' | 'F' => true
+      'G' => parameters is not "2" | "3"
+      'K' => parameters != "3"
+      else => false
+    }
+
+    input = "{sequence}after"
+    (command, size) = first_command(input)
+    expect size == sequence.size and (command is not :discard) == is_applied
+  }
+}
+
+test "every other escape sequence is discarded whole" {
+  for final in 0x30..=0x7e {
+    letter = Char(u8(final))
+    if letter is not '[' | ']' | 'P' | 'X' | '^' | '_' | 'M' {
+      expect first_command("\u{1b}{letter}after") == (:discard, 2)
+    }
+
+    for intermediate in 0x20..=0x2f {
+      expect first_command("\u{1b}{Char(u8(intermediate))}{letter}after") == (:discard, 3)
+    }
+  }
+}
+
 test "a control string runs up to its terminator" {
   string = "\u{1b}{each("]", "P", "X", "^", "_")}8;;http://example.com"
   expect first_command("{string}{each("\u{1b}\\", "\u{18}", "\u{1a}")}x") == (:discard, string.size)

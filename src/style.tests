@@ -45,6 +45,22 @@ test "0 or nothing turns everything off" (before: Style) {
   expect style == plain
 }
 
+test "every code that isn't one of the styles changes nothing" (before: Style) {
+  for code in 0..300 {
+    if code is 0..=4 | 7..=9 | 21..=24 | 27..=49 | 90..=97 | 100..=107 { continue }
+
+    var style = before
+    style.apply("{code}")
+    expect style == before
+  }
+}
+
+test "an underline of any shape changes nothing else" (before: Style) {
+  var style = before
+  style.apply(each("4", "4:1", "4:3", "21"))
+  expect style == Style { ..before, is_underlined: true }
+}
+
 test "an unknown code or a bad color changes nothing" {
   bad = each(
     "5",

@@ -81,6 +81,11 @@ test "the first lines that fit are kept, and the rest are counted" {
   expect log.text() == kept and log.omitted_line_count() == omitted
 }
 
+test "a limit that's large enough leaves nothing out, however large it is" {
+  log = flatten("ab\ncdé\n", u64(1) << each(3..64))
+  expect log.text() == "ab\ncdé\n" and log.omitted_line_count() == 0
+}
+
 test "what was redrawn or erased doesn't count against the limit" {
   expect flatten("{"a long progress bar\r".repeat(1000)}{csi}Kok", 3).text() == "ok\n"
 }

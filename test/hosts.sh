@@ -42,3 +42,11 @@ for byte in '\n' '"'; do
     exit 1
   fi
 done
+
+# A line that's over the limit is left out with the one after it, and the sample caller says so.
+status=0
+got=$({ echo ok; head -c 34000000 /dev/zero | tr '\0' '\t'; printf 'x\nend\n'; } | dist/excerpt text 2>&1) || status=$?
+if [ "$status" != 3 ] || [ "$got" != "$(printf 'ok\nexcerpt: too large, so the last 2 lines were left out')" ]; then
+  echo "excerpt of a line over the limit: exited with $status" >&2
+  exit 1
+fi

@@ -78,6 +78,11 @@ int main(void) {
   add("\033[Ax\b\033[K", million);
   expect(2 * million, million, 0, 2 * million);
 
+  // A huge gap that fills the limit exactly.
+  add("\t", 8 * million);
+  add("x", 1);
+  expect(64 * million + 2, 1, 0, 64 * million + 2);
+
   // A letter with a million accents, and a sequence with a million parameters.
   add("e", 1);
   add("\033[m\u0301", million);

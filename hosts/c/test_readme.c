@@ -34,6 +34,13 @@ int main(void) {
   flatlog_free_heap(&heap);
   expect_page(sizeof captured, 64 * million, NULL);
 
+  // A second line that's over the limit, which the reader has to be told about.
+  memset(captured, '\t', 3 * million);
+  memcpy(captured, "ok\n", 3);
+  captured[3 * million] = 'x';
+  expect_page(3 * million + 1, 64 * million,
+              "<pre><span class=\"line\">ok</span>\n</pre><p>The rest is too large to show.</p>");
+
   // The server carries on.
   memcpy(captured, "\033[1mok", 6);
   expect_page(6, 64 * million,

@@ -166,7 +166,7 @@ test "any whole log in HTML shows its lines' text and styles" (pieces: List<Piec
 }
 
 // The time to read every range grows with the cube of the log's length.
-type ShortLog = List<Piece> where it.size <= 64
+type ShortLog = List<Piece> where it.size <= 24
 
 test "any excerpt in HTML shows its lines' text and styles" (pieces: ShortLog) {
   log = flatten(pieces.map(piece => piece.bytes()).join(""), u64.max_value())

@@ -3,19 +3,27 @@
 ## Open questions
 - **Should downward and sideways moves be applied too?** SPEC.md lists only upward moves, so
   `ESC[nB`, `ESC[nC`, `ESC[nD`, `ESC[nH` and `ESC[J` are discarded. But `docker pull` goes up to
-  redraw a line and comes back by `ESC[nB`. Its redraws will climb over the lines above them.
+  redraw a line and comes back by `ESC[nB`. Its redraws climb over the lines above them, and **those
+  lines are lost**. Bars that redraw by `ESC[1000D`, `ESC[J` or `ESC 7` and `ESC 8` keep old text.
 - **Is "go to column 1" a carriage return?** It's taken as one (`ESC[G`, `ESC[0G`, `ESC[1G`), since
   npm and yarn redraw that way. A move to any other column is discarded.
 - **Is a tab one of the controls to discard?** It's kept, since words would run together without it.
 - **What does the limit count, and what happens there?** It counts the bytes of the final text, with
   one for each line's end. The first lines that fit are kept whole, and the caller is told how many
-  were left out. A failed build's last lines may matter more than its first.
+  were left out. A failed build's last lines may matter more than its first. Tags aren't counted, so
+  the HTML of short, heavily styled lines can be over 100 times the limit.
 - **Should a log that takes too much memory still show something?** Rule 6 relies on the server
   calling inside `flatlog_TRY` with a capped heap, as both samples do. Such a log is then refused
-  whole, even if the lines that fit in the limit would have been small.
+  whole, even if the lines that fit in the limit would have been small. 24 MB of `yes` is too much
+  for 2 GiB.
+- **Should a sequence carry on past a newline or another control in its middle?** In a terminal it
+  does. Here it's taken as cut off, so that a killed program can't hide later lines. So a NUL inside
+  `ESC[31m` leaves the rest as text, as does a newline in a string that a bell closes.
+- **Should dim text keep its background's full color?** In HTML the background fades along with it.
 
 ## Rules that must always hold
-1. I see what the terminal showed in the end, with each progress bar in its last state.
+1. I see what the terminal showed in the end, with each progress bar in its last state, if the log
+   moves the cursor and erases only by the controls that are applied.
 2. An excerpt shows the same characters and styles as those lines in the full log.
 3. Terminal text can only change styles in my terminal, and always leaves styling off.
 4. Nothing in a log becomes markup in my page.

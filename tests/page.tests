@@ -160,17 +160,14 @@ fn Piece.bytes(self) -> Text {
   }
 }
 
-test "any whole log in HTML shows its lines' text and styles" (pieces: List<Piece>) {
+test "any excerpt in HTML shows its lines' text and styles" (pieces: List<Piece>) {
   log = flatten(pieces.map(piece => piece.bytes()).join(""), u64.max_value())
-  expect_excerpt_shows_spans(log, 0, log.line_count())
-}
 
-// The time to read every range grows with the cube of the log's length.
-type ShortLog = List<Piece> where it.size <= 24
-
-test "any excerpt in HTML shows its lines' text and styles" (pieces: ShortLog) {
-  log = flatten(pieces.map(piece => piece.bytes()).join(""), u64.max_value())
-  for end in 0..=log.line_count() {
-    for start in 0..=end { expect_excerpt_shows_spans(log, start, end) }
+  // Every range is read if there are up to 12 lines. With more, that would take too long, so the
+  // ranges' ends are spread evenly from the first line to the last.
+  var bounds = List.filled_by(13, at => log.line_count() * at / 12)
+  bounds.dedup()
+  for at, end in bounds {
+    for start in bounds[..at + 1] { expect_excerpt_shows_spans(log, start, end) }
   }
 }

@@ -42,6 +42,19 @@ test "a move up keeps its column, and stops at the first line" {
   expect flat("a\nb{csi}99999999999999999999A!\nc") == "a!\nc\n"
 }
 
+test "a move down keeps its column or goes to the first, and stops at the lowest line" {
+  expect flat("one\ntwo{csi}A{csi}9B!{csi}F1{csi}9E2\n") == "1ne\n2wo!\n"
+  expect flat("a\nb\nc{csi}2A{csi}{each("", "0", "1;2", ";2")}B!") == "a\nb!\nc\n"
+  expect flat("a\nb{csi}2K{csi}A{csi}99999999999999999999B!") == "a\n !\n"
+}
+
+test "a redraw that goes up to a line and back down leaves the other lines alone" {
+  start = "warning: old base image\nstep 2\n"
+  layers = "layer a: waiting\nlayer b: waiting\n"
+  redraws = "{csi}2A{csi}2Klayer a: done\r{csi}2B{csi}1A{csi}2Klayer b: done\r{csi}1B"
+  expect flat("{start}{layers}{redraws}pulled\n") == "{start}layer a: done\nlayer b: done\npulled\n"
+}
+
 test "a display of several bars ends in its last state" {
   frames = [0, 50, 100].map(percent => "{csi}2Ka {percent}%\n{csi}2Kb {percent}%\n")
   expect flat("start\n{frames.join("{csi}2A")}end\n") == "start\na 100%\nb 100%\nend\n"

@@ -60,6 +60,28 @@ test "a display of several bars ends in its last state" {
   expect flat("start\n{frames.join("{csi}2A")}end\n") == "start\na 100%\nb 100%\nend\n"
 }
 
+data Redraw { line: u8, letter_count: u8, is_by_line_starts: Bool }
+
+test "whichever lines are redrawn, each ends as it was last drawn" (redraws: List<Redraw>) {
+  var lines = List.filled_by(5, line => "line {line}\n"), captured = lines.join("")
+  for redraw in redraws {
+    line = Int(redraw.line) % lines.size
+    height = lines.size - line
+    text = "x".repeat(redraw.letter_count)
+    captured.add(
+      if redraw.is_by_line_starts {
+        "{csi}{height}F{csi}2K{text}{csi}{height}E"
+      } else {
+        "{csi}{height}A{csi}2K{text}\r{csi}{height}B"
+      }
+    )
+
+    lines[line] = "{text}\n"
+  }
+
+  expect flat("{captured}end\n") == "{lines.join("")}end\n"
+}
+
 test "a display that's cleared away leaves no empty lines at the end" {
   expect flat("a\nb\nc\n{"{csi}A{csi}2K".repeat(3)}done\n") == "done\n"
   expect flat("done\nBuilding 9/9\r{csi}K") == "done\n"

@@ -17,6 +17,18 @@ table Glyph | text: Str | width: Int {
 
 type Few = Int where 1 <= it <= 3
 
+// Ways to write how far a move goes.
+table Count | parameters: Str        | n: Int {
+  missing   | ""                     | 1
+  zero      | "0"                    | 1
+  one       | "1"                    | 1
+  two       | "2"                    | 2
+  padded    | "003"                  | 3
+  pair      | "2;7"                  | 2
+  dozen     | "12"                   | 12
+  huge      | "99999999999999999999" | 1 << 60
+}
+
 table Effect | on: Int | off: Int {
   bold       | 1       | 22
   dim        | 2       | 22
@@ -63,6 +75,8 @@ type Step =
   | tab
   | up(Few)
   | up_to_line_start(Few)
+  | down(Count)
+  | down_to_line_start(Count)
   | erase_to_end
   | erase_through_cursor
   | erase_line
@@ -82,6 +96,8 @@ fn Step.bytes(self) -> Text {
     :tab => "\t"
     :up(count) => "\u{1b}[{count}A"
     :up_to_line_start(count) => "\u{1b}[{count}F"
+    :down(count) => "\u{1b}[{count.parameters}B"
+    :down_to_line_start(count) => "\u{1b}[{count.parameters}E"
     :erase_to_end => "\u{1b}[K"
     :erase_through_cursor => "\u{1b}[1K"
     :erase_line => "\u{1b}[2K"
@@ -138,7 +154,9 @@ fn GridRow.looks(self) -> List<Look> {
 
 fn model_lines(steps: [Step]) -> List<List<Look>> {
   var grid = List.filled(steps.size + 1, GridRow {}), y = 0, x = 0, style = Style {}
+  var lowest = 0
   for step in steps {
+    lowest = max(lowest, y)
     match step {
       :write(glyph) => {
         grid[y].write(x, glyph, style)
@@ -155,6 +173,8 @@ fn model_lines(steps: [Step]) -> List<List<Look>> {
       :tab => x = (x / 8 + 1) * 8
       :up(count) => y -= min(count, y)
       :up_to_line_start(count) => (y, x) = (y - min(count, y), 0)
+      :down(count) => y += min(count.n, lowest - y)
+      :down_to_line_start(count) => (y, x) = (y + min(count.n, lowest - y), 0)
       :erase_to_end => for at in x..grid[y].cells.size { grid[y].blank(at) }
       :erase_through_cursor => for at in 0..=x { grid[y].blank(at) }
       :erase_line => for at in 0..grid[y].cells.size { grid[y].blank(at) }
@@ -225,4 +245,21 @@ test "a line that's redrawn many times gives the model's line" (seed: u32) {
   }
 
   for end in 200..=steps.size by 50 { expect_agreement(steps[..end], u16.max_value()) }
+}
+
+fn roaming_step(edit rng: random.Rng) -> Step {
+  few = Few(rng.below(3) + 1)
+  count = Count.all[rng.below(Count.all.size)]
+  match rng.below(30) {
+    0..=3 => :up(few)
+    4 => :down(count)
+    5 => :down_to_line_start(count)
+    else => crowded_step(edit rng)
+  }
+}
+
+test "redraws that move in every direction give the model's lines" (seed: u32) {
+  var rng = random.new(seed), steps = List<Step>()
+  for _ in 0..400 { steps.push(roaming_step(edit rng)) }
+  for end in 40..=steps.size by 40 { expect_agreement(steps[..end], u16.max_value()) }
 }

@@ -34,6 +34,10 @@
 - The terminal is endlessly wide and tall. Nothing wraps, and a move up stops at the first line.
 - A newline also returns to the first column. A move up by `ESC[nA` or `ESC M` keeps its column, and
   one by `ESC[nF` doesn't.
+- `ESC[nB` moves down and keeps its column, and `ESC[nE` goes to column 1 too. Both stop at the lowest
+  line that the cursor has ever been on, even if that has been erased. So only a newline adds a line.
+- In a move, a missing or zero n means 1, n may be of any size, and only the first parameter counts.
+  A move writes nothing, erases nothing and keeps the style.
 - A tab moves to the next multiple of 8 columns, and erases nothing.
 - A gap left by a tab, a move or an erasure becomes unstyled spaces, or nothing at a line's end.
   Spaces that a program wrote are kept.

@@ -17,6 +17,8 @@ pub type Command =
   | tab
   | up(Size)
   | up_to_line_start(Size)
+  | down(Size)
+  | down_to_line_start(Size)
   | erase(Erasure)
   | discard
 
@@ -103,6 +105,8 @@ fn control_function(final: u8, parameters: [u8]) -> Command {
   match (final, count) {
     ('A', _) => :up(max(count, 1))
     ('F', _) => :up_to_line_start(max(count, 1))
+    ('B', _) => :down(max(count, 1))
+    ('E', _) => :down_to_line_start(max(count, 1))
     ('G', 0 | 1) => :carriage_return
     ('K', 0) => :erase(:to_end)
     ('K', 1) => :erase(:through_cursor)

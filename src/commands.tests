@@ -13,6 +13,10 @@ test first_command {
   "\u{1b}Mx"          => (:up(1), 2)
   "\u{1b}[F"          => (:up_to_line_start(1), 3)
   "\u{1b}[2F"         => (:up_to_line_start(2), 4)
+  "\u{1b}[B"          => (:down(1), 3)
+  "\u{1b}[12;3B"      => (:down(12), 7)
+  "\u{1b}[0E"         => (:down_to_line_start(1), 4)
+  "\u{1b}[2E"         => (:down_to_line_start(2), 4)
   "\u{1b}[G"          => (:carriage_return, 3)
   "\u{1b}[1G"         => (:carriage_return, 4)
   "\u{1b}[K"          => (:erase(:to_end), 3)
@@ -35,7 +39,7 @@ test "other controls are discarded whole" {
     "\u{1b}(B",
     "\u{1b}\\",
     "\u{1b}[2J",
-    "\u{1b}[3B",
+    "\u{1b}[3d",
     "\u{1b}[9C",
     "\u{1b}[2G",
     "\u{1b}[1;1H",
@@ -60,13 +64,13 @@ test "of all the one-byte controls, just four are applied" {
   }
 }
 
-test "of all the control sequences, just five are applied" {
+test "of all the control sequences, just seven are applied" {
   parameters = each("", "0", "1", "2", "3", "1;1")
   for final in 0x40..=0x7e {
     letter = Char(u8(final))
     sequence = "\u{1b}[{parameters}{letter}"
     is_applied = match letter {
-      'm' | 'A' | 'F' => true
+      'm' | 'A' | 'B' | 'E' | 'F' => true
       'G' => parameters is not "2" | "3"
       'K' => parameters != "3"
       else => false

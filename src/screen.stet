@@ -9,6 +9,7 @@ import ./style { Style, plain }
 const tab_width = 8
 
 pub type Screen {
+  // The last is the lowest that the cursor has been on.
   rows: List<Row> = [Row()],
   // Where the cursor is.
   row: Size = 0,
@@ -44,6 +45,8 @@ fn Screen.run(edit self, take command: Command) {
     :tab => @column = right_of(@column, tab_width - @column % tab_width)
     :up(count) => @row = max(@row - count, 0)
     :up_to_line_start(count) => (@row, @column) = (max(@row - count, 0), 0)
+    :down(count) => @row = min(@row + count, @rows.size - 1)
+    :down_to_line_start(count) => (@row, @column) = (min(@row + count, @rows.size - 1), 0)
     :erase(erasure) => @rows[@row].erase_all_but(spared_by(erasure, @column))
     :discard => {}
   }

@@ -78,6 +78,11 @@ int main(void) {
   add("\033[Ax\b\033[K", million);
   expect(2 * million, million, 0, 2 * million);
 
+  // Redraws of the first and last of a million lines in turn.
+  add("x\n", million);
+  add("\033[1000000Fy\033[999999Bz\033[99999999999E", million);
+  expect(UINT64_MAX, million, 0, 2 * million + 1);
+
   // A huge gap that fills the limit exactly.
   add("\t", 8 * million);
   add("x", 1);

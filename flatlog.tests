@@ -55,6 +55,44 @@ test "a redraw that goes up to a line and back down leaves the other lines alone
   expect flat("{start}{layers}{redraws}pulled\n") == "{start}layer a: done\nlayer b: done\npulled\n"
 }
 
+test "a move left stops at the first column, and can land inside a wide character" {
+  log = flatten("10%{csi}1000D55%{csi}1000D100%\n世界{csi}3D{csi}31mx\n", no_limit)
+  expect log.text() == "100%\n x界\n"
+  expect log.spans(0) == [Span { text: "100%", style: plain }]
+  expect log.spans(1) == [
+    Span { text: " ", style: plain },
+    Span { text: "x", style: red },
+    Span { text: "界", style: plain },
+  ]
+}
+
+test "a move right leaves unstyled spaces, or nothing at the end of a line" {
+  log = flatten("test a{csi}12Gok\n{csi}41mb{csi}3Cc{csi}9C\n", no_limit)
+  on_red = Style { background: :palette(1) }
+  expect log.line_count() == 2
+  expect log.spans(0) == [Span { text: "test a     ok", style: plain }]
+  expect log.spans(1) == [
+    Span { text: "b", style: on_red },
+    Span { text: "   ", style: plain },
+    Span { text: "c", style: on_red },
+  ]
+}
+
+test "one damaged number doesn't fill the limit with spaces" {
+  captured = "a{csi}99999999999999999999Cb{csi}5Cc\nerror\n"
+  first = "a{" ".repeat(998)}bc\n"
+  (max_bytes, kept, omitted) = each((1008, "{first}error\n", 0), (1007, first, 1))
+  log = flatten(captured, u64(max_bytes))
+  expect log.text() == kept and log.omitted_line_count() == omitted
+}
+
+test "past column 1,000 a move can go left but not right, and a tab carries on" {
+  long = "-".repeat(1500)
+  expect flat("{long}{csi}{each("C", "1502G", "9999G")}x\ty") == "{long}x   y\n"
+  expect flat("{long}{csi}{each("301D", "1200G")}{csi}9Cx") == "{long[..1199]}x{long[1200..]}\n"
+  expect flat("{long}\r{csi}{each("1200C", "1200G")}x") == "{long[..999]}x{long[1000..]}\n"
+}
+
 test "a display of several bars ends in its last state" {
   frames = [0, 50, 100].map(percent => "{csi}2Ka {percent}%\n{csi}2Kb {percent}%\n")
   expect flat("start\n{frames.join("{csi}2A")}end\n") == "start\na 100%\nb 100%\nend\n"

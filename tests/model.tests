@@ -26,6 +26,9 @@ table Count | parameters: Str        | n: Int {
   padded    | "003"                  | 3
   pair      | "2;7"                  | 2
   dozen     | "12"                   | 12
+  near_stop | "998"                  | 998
+  at_stop   | "1000"                 | 1000
+  past_stop | "1001"                 | 1001
   huge      | "99999999999999999999" | 1 << 60
 }
 
@@ -77,6 +80,9 @@ type Step =
   | up_to_line_start(Few)
   | down(Count)
   | down_to_line_start(Count)
+  | left(Count)
+  | right(Count)
+  | to_column(Count)
   | erase_to_end
   | erase_through_cursor
   | erase_line
@@ -98,6 +104,9 @@ fn Step.bytes(self) -> Text {
     :up_to_line_start(count) => "\u{1b}[{count}F"
     :down(count) => "\u{1b}[{count.parameters}B"
     :down_to_line_start(count) => "\u{1b}[{count.parameters}E"
+    :left(count) => "\u{1b}[{count.parameters}D"
+    :right(count) => "\u{1b}[{count.parameters}C"
+    :to_column(count) => "\u{1b}[{count.parameters}G"
     :erase_to_end => "\u{1b}[K"
     :erase_through_cursor => "\u{1b}[1K"
     :erase_line => "\u{1b}[2K"
@@ -152,6 +161,13 @@ fn GridRow.looks(self) -> List<Look> {
   looks
 }
 
+// Goes right a column at a time, and won't step past column 1,000, which is 999 here.
+fn walk(from: Int, to: Int) -> Int {
+  var x = min(from, to)
+  while x < to and x < 999 { x += 1 }
+  x
+}
+
 fn model_lines(steps: [Step]) -> List<List<Look>> {
   var grid = List.filled(steps.size + 1, GridRow {}), y = 0, x = 0, style = Style {}
   var lowest = 0
@@ -175,6 +191,9 @@ fn model_lines(steps: [Step]) -> List<List<Look>> {
       :up_to_line_start(count) => (y, x) = (y - min(count, y), 0)
       :down(count) => y += min(count.n, lowest - y)
       :down_to_line_start(count) => (y, x) = (y + min(count.n, lowest - y), 0)
+      :left(count) => x -= min(count.n, x)
+      :right(count) => x = walk(x, x + count.n)
+      :to_column(count) => x = walk(x, count.n - 1)
       :erase_to_end => for at in x..grid[y].cells.size { grid[y].blank(at) }
       :erase_through_cursor => for at in 0..=x { grid[y].blank(at) }
       :erase_line => for at in 0..grid[y].cells.size { grid[y].blank(at) }
@@ -254,6 +273,9 @@ fn roaming_step(edit rng: random.Rng) -> Step {
     0..=3 => :up(few)
     4 => :down(count)
     5 => :down_to_line_start(count)
+    6..=7 => :left(count)
+    8 => :right(count)
+    9 => :to_column(count)
     else => crowded_step(edit rng)
   }
 }

@@ -5,8 +5,6 @@
   `ESC[nB`, `ESC[nC`, `ESC[nD`, `ESC[nH` and `ESC[J` are discarded. But `docker pull` goes up to
   redraw a line and comes back by `ESC[nB`. Its redraws climb over the lines above them, and **those
   lines are lost**. Bars that redraw by `ESC[1000D`, `ESC[J` or `ESC 7` and `ESC 8` keep old text.
-- **Is "go to column 1" a carriage return?** It's taken as one (`ESC[G`, `ESC[0G`, `ESC[1G`), since
-  npm and yarn redraw that way. A move to any other column is discarded.
 - **Is a tab one of the controls to discard?** It's kept, since words would run together without it.
 - **What does the limit count, and what happens there?** It counts the bytes of the final text, with
   one for each line's end. The first lines that fit are kept whole, and the caller is told how many
@@ -36,6 +34,8 @@
   one by `ESC[nF` doesn't.
 - `ESC[nB` moves down and keeps its column, and `ESC[nE` goes to column 1 too. Both stop at the lowest
   line that the cursor has ever been on, even if that has been erased. So only a newline adds a line.
+- `ESC[nD` moves left, and stops at column 1. `ESC[nC` moves right, and `ESC[nG` goes to column n. Both
+  stop at column 1,000, or at the cursor's own column if that's further right. Text and tabs go past it.
 - In a move, a missing or zero n means 1, n may be of any size, and only the first parameter counts.
   A move writes nothing, erases nothing and keeps the style.
 - A tab moves to the next multiple of 8 columns, and erases nothing.

@@ -133,7 +133,7 @@ test "a style lasts across lines, and belongs to what was written last" {
 
 test "other controls leave no trace" {
   link = "\u{1b}]8;;http://example.com\u{1b}\\docs\u{1b}]8;;\u{1b}\\"
-  expect flat("see{csi}2J{csi}H{csi}?25l\u{7}\u{0} {link}{csi}5d{csi}5C!") == "see docs!\n"
+  expect flat("see{csi}2J{csi}H{csi}?25l\u{7}\u{0} {link}{csi}5d{csi}5;5f!") == "see docs!\n"
 }
 
 test "a picture or a clipboard's contents leaves no trace, even if it has newlines or bells" {
@@ -220,6 +220,8 @@ table Fragment    | text: Str {
   style           | "m"
   up              | "A"
   down            | "B"
+  right           | "C"
+  left            | "D"
   erase           | "K"
   newline         | "\n"
   carriage_return | "\r"

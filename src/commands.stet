@@ -19,6 +19,10 @@ pub type Command =
   | up_to_line_start(Size)
   | down(Size)
   | down_to_line_start(Size)
+  | left(Size)
+  | right(Size)
+  // Columns count from 0 here, and from 1 in the log.
+  | to_column(Size)
   | erase(Erasure)
   | discard
 
@@ -107,7 +111,9 @@ fn control_function(final: u8, parameters: [u8]) -> Command {
     ('F', _) => :up_to_line_start(max(count, 1))
     ('B', _) => :down(max(count, 1))
     ('E', _) => :down_to_line_start(max(count, 1))
-    ('G', 0 | 1) => :carriage_return
+    ('D', _) => :left(max(count, 1))
+    ('C', _) => :right(max(count, 1))
+    ('G', _) => :to_column(max(count, 1) - 1)
     ('K', 0) => :erase(:to_end)
     ('K', 1) => :erase(:through_cursor)
     ('K', 2) => :erase(:whole_line)

@@ -17,8 +17,14 @@ test first_command {
   "\u{1b}[12;3B"      => (:down(12), 7)
   "\u{1b}[0E"         => (:down_to_line_start(1), 4)
   "\u{1b}[2E"         => (:down_to_line_start(2), 4)
-  "\u{1b}[G"          => (:carriage_return, 3)
-  "\u{1b}[1G"         => (:carriage_return, 4)
+  "\u{1b}[D"          => (:left(1), 3)
+  "\u{1b}[1000D"      => (:left(1000), 7)
+  "\u{1b}[0C"         => (:right(1), 4)
+  "\u{1b}[9;2C"       => (:right(9), 6)
+  "\u{1b}[G"          => (:to_column(0), 3)
+  "\u{1b}[0G"         => (:to_column(0), 4)
+  "\u{1b}[1G"         => (:to_column(0), 4)
+  "\u{1b}[12G"        => (:to_column(11), 5)
   "\u{1b}[K"          => (:erase(:to_end), 3)
   "\u{1b}[1K"         => (:erase(:through_cursor), 4)
   "\u{1b}[2K"         => (:erase(:whole_line), 4)
@@ -40,8 +46,8 @@ test "other controls are discarded whole" {
     "\u{1b}\\",
     "\u{1b}[2J",
     "\u{1b}[3d",
-    "\u{1b}[9C",
-    "\u{1b}[2G",
+    "\u{1b}[9 C",
+    "\u{1b}[2:1G",
     "\u{1b}[1;1H",
     "\u{1b}[3K",
     "\u{1b}[1:2A",
@@ -64,14 +70,13 @@ test "of all the one-byte controls, just four are applied" {
   }
 }
 
-test "of all the control sequences, just seven are applied" {
+test "of all the control sequences, just nine are applied" {
   parameters = each("", "0", "1", "2", "3", "1;1")
   for final in 0x40..=0x7e {
     letter = Char(u8(final))
     sequence = "\u{1b}[{parameters}{letter}"
     is_applied = match letter {
-      'm' | 'A' | 'B' | 'E' | 'F' => true
-      'G' => parameters is not "2" | "3"
+      'm' | 'A'..='G' => true
       'K' => parameters != "3"
       else => false
     }

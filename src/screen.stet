@@ -8,6 +8,10 @@ import ./style { Style, plain }
 
 const tab_width = 8
 
+// Column 1,000, where a move right stops, so that one damaged number can't fill the caller's limit
+// with spaces. Text and tabs carry on past it.
+const right_stop = 999
+
 pub type Screen {
   // The last is the lowest that the cursor has been on.
   rows: List<Row> = [Row()],
@@ -47,9 +51,18 @@ fn Screen.run(edit self, take command: Command) {
     :up_to_line_start(count) => (@row, @column) = (max(@row - count, 0), 0)
     :down(count) => @row = min(@row + count, @rows.size - 1)
     :down_to_line_start(count) => (@row, @column) = (min(@row + count, @rows.size - 1), 0)
+    :left(count) => @column = max(@column - count, 0)
+    :right(count) => @move_toward(@column + count)
+    :to_column(column) => @move_toward(column)
     :erase(erasure) => @rows[@row].erase_all_but(spared_by(erasure, @column))
     :discard => {}
   }
+}
+
+fn Screen.move_toward(edit self, column: Int) {
+  require column >= 0
+
+  @column = min(column, max(@column, right_stop))
 }
 
 fn spared_by(erasure: Erasure, cursor: Size) -> Columns {

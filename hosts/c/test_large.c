@@ -83,6 +83,18 @@ int main(void) {
   add("\033[1000000Fy\033[999999Bz\033[99999999999E", million);
   expect(UINT64_MAX, million, 0, 2 * million + 1);
 
+  // Redraws at the end of a very long line, and then of each of its columns from right to left.
+  add("x", million);
+  add("\033[Dy", million);
+  add("\033[2Dz", million);
+  expect(UINT64_MAX, 1, 0, million + 1);
+
+  // A million lines that each ask for a huge gap, and then the same with each gap erased again.
+  add("\033[99999999999999999999Cx\n", million);
+  expect(20 * 1001, 20, million - 20, 20 * 1001);
+  add("\033[99999999999Gx\033[D\033[K\n", million);
+  expect(million, million, 0, million);
+
   // A huge gap that fills the limit exactly.
   add("\t", 8 * million);
   add("x", 1);

@@ -21,6 +21,7 @@ static const Kind kinds[] = {
     {"one bar", "\033[36mBuilding\033[0m [████████░░░░░░░░] 12/99\r", 0},
     {"two bars", "\033[2Ka 50%\n\033[2Kb 50%\n\033[2A", 0},
     {"two bars that move down", "\n\033[A\033[2Ka 50%\r\033[B\033[2Kb 50%\033[F", 0},
+    {"a bar that moves sideways", "\033[1000D50%\033[9C|\033[999G/", 0},
     {"a spinner", "|\b/\b", 0},
     {"two spinners", "|\n/\n\033[2A", 0},
     {"a redrawn letter with many accents", "e\033[m" TEN(TEN("\u0301")) "\r", 0},

@@ -125,6 +125,19 @@ test "a display that's cleared away leaves no empty lines at the end" {
   expect flat("done\nBuilding 9/9\r{csi}K") == "done\n"
 }
 
+test "a display that's erased from its top leaves no old text" {
+  display = "compiling module 75\nlinking\n"
+  expect flat("start\n{display}{csi}2A{csi}1G{csi}0Jdone\n") == "start\ndone\n"
+}
+
+test "erasing below leaves the cursor where it is, and the lines as empty ones" {
+  expect flat("abcdef\nsecond\nthird{csi}2A{csi}3G{csi}J{csi}2Bx\n") == "ab\n\n  x\n"
+}
+
+test "a watcher that clears its screen or restores its cursor doesn't wipe the log" {
+  expect flat("a\n{csi}H{csi}2J{csi}3Jb\u{1b}7{csi}1Jc\u{1b}8d\n") == "a\nbcd\n"
+}
+
 test "a style lasts across lines, and belongs to what was written last" {
   log = flatten("a{csi}31mbc\nde\r{csi}mx", no_limit)
   expect log.spans(0) == [Span { text: "a", style: plain }, Span { text: "bc", style: red }]

@@ -86,6 +86,7 @@ type Step =
   | erase_to_end
   | erase_through_cursor
   | erase_line
+  | erase_below
   | hide_cursor
 
 fn Step.bytes(self) -> Text {
@@ -110,6 +111,7 @@ fn Step.bytes(self) -> Text {
     :erase_to_end => "\u{1b}[K"
     :erase_through_cursor => "\u{1b}[1K"
     :erase_line => "\u{1b}[2K"
+    :erase_below => "\u{1b}[J"
     :hide_cursor => "\u{1b}[?25l"
   }
 }
@@ -197,6 +199,10 @@ fn model_lines(steps: [Step]) -> List<List<Look>> {
       :erase_to_end => for at in x..grid[y].cells.size { grid[y].blank(at) }
       :erase_through_cursor => for at in 0..=x { grid[y].blank(at) }
       :erase_line => for at in 0..grid[y].cells.size { grid[y].blank(at) }
+      :erase_below => {
+        for at in x..grid[y].cells.size { grid[y].blank(at) }
+        for below in y + 1..=lowest { grid[below] = GridRow {} }
+      }
       :hide_cursor => {}
     }
   }
@@ -276,6 +282,7 @@ fn roaming_step(edit rng: random.Rng) -> Step {
     6..=7 => :left(count)
     8 => :right(count)
     9 => :to_column(count)
+    10 => :erase_below
     else => crowded_step(edit rng)
   }
 }
@@ -284,4 +291,22 @@ test "redraws that move in every direction give the model's lines" (seed: u32) {
   var rng = random.new(seed), steps = List<Step>()
   for _ in 0..400 { steps.push(roaming_step(edit rng)) }
   for end in 40..=steps.size by 40 { expect_agreement(steps[..end], u16.max_value()) }
+}
+
+// The runs above stay on a few lines. These jump about a tall log, writing lines in any order.
+test "erasing below gives the model's lines, wherever the last writes were" (seed: u32) {
+  var rng = random.new(seed), steps = List<Step>()
+  for _ in 0..20 { steps.extend([:write(:letter), :newline]) }
+  for _ in 0..200 {
+    count = Count.all[rng.below(Count.all.size)]
+    steps.push(match rng.below(20) {
+      0..=7 => :up(Few(rng.below(3) + 1))
+      8..=9 => :down_to_line_start(count)
+      10 => :newline
+      11..=12 => :erase_below
+      else => :write(Glyph.all[rng.below(Glyph.all.size)])
+    })
+  }
+
+  for end in 50..=steps.size by 10 { expect_agreement(steps[..end], u16.max_value()) }
 }

@@ -3,6 +3,7 @@
 #include "flatlog.h"
 
 #include <assert.h>
+#include <stdio.h>
 #include <stdlib.h>
 #include <string.h>
 #include <unistd.h>
@@ -94,6 +95,24 @@ int main(void) {
   expect(20 * 1001, 20, million - 20, 20 * 1001);
   add("\033[99999999999Gx\033[D\033[K\n", million);
   expect(million, million, 0, million);
+
+  // A million erasures of a million lines, and then the same with the last line written in between.
+  add("x\n", million);
+  add("\033[1000000A", 1);
+  add("\033[J", million);
+  expect(UINT64_MAX, 0, 0, 0);
+  add("x\n", million);
+  add("\033[9999999Ey\033[9999999F\033[J", million);
+  expect(UINT64_MAX, 0, 0, 0);
+
+  // A climb that erases below at each of a million lines, and writes the last line in between.
+  add("x\n", million);
+  for (int height = 1; height < million; height++) {
+    char step[32];
+    snprintf(step, sizeof step, "\033[9999999Ey\033[%dF\033[J", height);
+    add(step, 1);
+  }
+  expect(UINT64_MAX, 1, 0, 2);
 
   // A huge gap that fills the limit exactly.
   add("\t", 8 * million);

@@ -22,6 +22,9 @@ static const Kind kinds[] = {
     {"two bars", "\033[2Ka 50%\n\033[2Kb 50%\n\033[2A", 0},
     {"two bars that move down", "\n\033[A\033[2Ka 50%\r\033[B\033[2Kb 50%\033[F", 0},
     {"a bar that moves sideways", "\033[1000D50%\033[9C|\033[999G/", 0},
+    {"two bars that are erased from the top", "a 50%\nb 50%\n\033[2A\033[J", 0},
+    {"two bars that erase below themselves", "\033[2Ka 50%\nb 50%\033[J\033[F", 0},
+    {"a stray accent above an erasure", "\u0301\n\033[J\033[F", 0},
     {"a spinner", "|\b/\b", 0},
     {"two spinners", "|\n/\n\033[2A", 0},
     {"a redrawn letter with many accents", "e\033[m" TEN(TEN("\u0301")) "\r", 0},

@@ -1,10 +1,6 @@
 # Notes
 
 ## Open questions
-- **Should downward and sideways moves be applied too?** SPEC.md lists only upward moves, so
-  `ESC[nB`, `ESC[nC`, `ESC[nD`, `ESC[nH` and `ESC[J` are discarded. But `docker pull` goes up to
-  redraw a line and comes back by `ESC[nB`. Its redraws climb over the lines above them, and **those
-  lines are lost**. Bars that redraw by `ESC[1000D`, `ESC[J` or `ESC 7` and `ESC 8` keep old text.
 - **Is a tab one of the controls to discard?** It's kept, since words would run together without it.
 - **What does the limit count, and what happens there?** It counts the bytes of the final text, with
   one for each line's end. The first lines that fit are kept whole, and the caller is told how many
@@ -38,6 +34,10 @@
   stop at column 1,000, or at the cursor's own column if that's further right. Text and tabs go past it.
 - In a move, a missing or zero n means 1, n may be of any size, and only the first parameter counts.
   A move writes nothing, erases nothing and keeps the style.
+- `ESC[J` and `ESC[0J` erase from the cursor to the end of its line, and all of every line below. The
+  cursor stays, and the erased lines remain as empty ones. Here too only the first parameter counts.
+- `ESC[1J`, `ESC[2J` and `ESC[3J` are discarded, so that a watcher that clears its screen can't wipe
+  the log.
 - A tab moves to the next multiple of 8 columns, and erases nothing.
 - A gap left by a tab, a move or an erasure becomes unstyled spaces, or nothing at a line's end.
   Spaces that a program wrote are kept.

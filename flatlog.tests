@@ -236,6 +236,7 @@ table Fragment    | text: Str {
   right           | "C"
   left            | "D"
   erase           | "K"
+  erase_below     | "J"
   newline         | "\n"
   carriage_return | "\r"
   backspace       | "\u{8}"

@@ -24,6 +24,8 @@ pub type Command =
   // Columns count from 0 here, and from 1 in the log.
   | to_column(Size)
   | erase(Erasure)
+  // The rest of the cursor's line, and all of every line below it.
+  | erase_below
   | discard
 
 const bell: u8 = 0x07
@@ -117,6 +119,8 @@ fn control_function(final: u8, parameters: [u8]) -> Command {
     ('K', 0) => :erase(:to_end)
     ('K', 1) => :erase(:through_cursor)
     ('K', 2) => :erase(:whole_line)
+    // The other forms would let a watcher that clears its screen wipe the log.
+    ('J', 0) => :erase_below
     else => :discard
   }
 }

@@ -28,6 +28,8 @@ test first_command {
   "\u{1b}[K"          => (:erase(:to_end), 3)
   "\u{1b}[1K"         => (:erase(:through_cursor), 4)
   "\u{1b}[2K"         => (:erase(:whole_line), 4)
+  "\u{1b}[J"          => (:erase_below, 3)
+  "\u{1b}[0J"         => (:erase_below, 4)
   "\u{1b}[1;38:5:9mx" => (:set_style("1;38:5:9"), 11)
 }
 
@@ -44,7 +46,12 @@ test "other controls are discarded whole" {
     "\u{1b}7",
     "\u{1b}(B",
     "\u{1b}\\",
+    "\u{1b}[1J",
     "\u{1b}[2J",
+    "\u{1b}[3J",
+    "\u{1b}[?0J",
+    "\u{1b}[s",
+    "\u{1b}[u",
     "\u{1b}[3d",
     "\u{1b}[9 C",
     "\u{1b}[2:1G",
@@ -70,13 +77,14 @@ test "of all the one-byte controls, just four are applied" {
   }
 }
 
-test "of all the control sequences, just nine are applied" {
+test "of all the control sequences, just ten are applied" {
   parameters = each("", "0", "1", "2", "3", "1;1")
   for final in 0x40..=0x7e {
     letter = Char(u8(final))
     sequence = "\u{1b}[{parameters}{letter}"
     is_applied = match letter {
       'm' | 'A'..='G' => true
+      'J' => parameters is "" | "0"
       'K' => parameters != "3"
       else => false
     }

@@ -30,6 +30,9 @@ pub type Row { strokes: List<Stroke> = [], bytes_until_settling: i128 = slack_by
 
 pub fn Row.new() -> Row { Row {} }
 
+// Whether nothing was written on the row. One that's been erased can be empty without being new.
+pub fn Row.is_new(self) -> Bool { @strokes.is_empty() }
+
 // Writes text at a column, and returns the column after it.
 pub fn Row.write(
   edit self,

@@ -3,6 +3,7 @@
 import ./columns { ColumnSet, Columns, all_columns, no_columns, right_of }
 import ./commands { Command, Erasure, first_command }
 import ./line { Line }
+import ./printable { Printable }
 import ./row { Row }
 import ./style { Style, plain }
 
@@ -19,9 +20,14 @@ pub type Screen {
   row: Size = 0,
   column: Size = 0,
   style: Style = plain,
+  // Which of the first `listed_count` rows aren't new, so that erasing below visits only those. The
+  // rest are listed at the next such erasure, and a log without one pays nothing.
+  written: Heap<Size> = Heap(),
+  listed_count: Size = 0,
   // Scratch space for the rows.
   covered: ColumnSet = ColumnSet(),
 } where row < rows.size
+  claim every row in @written.items() { row < @rows.size }
 
 // Returns the screen as it is once all of the output has been sent to it.
 pub fn Screen.after(output: [u8]) -> Screen {
@@ -37,7 +43,7 @@ pub fn Screen.after(output: [u8]) -> Screen {
 
 fn Screen.run(edit self, take command: Command) {
   match take command {
-    :print(text) => @column = @rows[@row].write(@column, text, @style, edit @covered)
+    :print(text) => @print(text)
     :set_style(parameters) => @style.apply(parameters)
     :newline => {
       // Output from a pipe has no carriage returns, so a newline does that job too.
@@ -55,9 +61,33 @@ fn Screen.run(edit self, take command: Command) {
     :right(count) => @move_toward(@column + count)
     :to_column(column) => @move_toward(column)
     :erase(erasure) => @rows[@row].erase_all_but(spared_by(erasure, @column))
+    :erase_below => {
+      @rows[@row].erase_all_but(spared_by(:to_end, @column))
+      @clear_rows_below()
+    }
     :discard => {}
   }
 }
+
+fn Screen.print(edit self, take text: Printable) {
+  was_new = @rows[@row].is_new()
+  @column = @rows[@row].write(@column, text, @style, edit @covered)
+  if @row < @listed_count and was_new and not @rows[@row].is_new() { @written.push(@row, is_below) }
+}
+
+fn Screen.clear_rows_below(edit self) {
+  for row in @listed_count..@rows.size {
+    if not @rows[row].is_new() { @written.push(row, is_below) }
+  }
+
+  @listed_count = @rows.size
+  while @written.peek() is some(lowest) and lowest > @row {
+    @rows[lowest] = Row()
+    @written.pop(is_below)
+  }
+}
+
+fn is_below(row: Size, other: Size) -> Bool { row > other }
 
 fn Screen.move_toward(edit self, column: Int) {
   require column >= 0

@@ -135,6 +135,7 @@ pub fn Row.is_empty(edit self, edit covered: ColumnSet) -> Bool {
 // none if it doesn't fit, which is found before any gap that's too large is filled.
 pub fn Row.into_line(take self, edit room: Size, edit covered: ColumnSet) -> Line? {
   claim if result is some(line) { room == old room - line.size() } else { room == old room }
+  claim if (old self).is_new() and result is some(line) { line.spans.is_empty() }
 
   @settle(edit covered)
 

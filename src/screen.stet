@@ -27,7 +27,10 @@ pub type Screen {
   // Scratch space for the rows.
   covered: ColumnSet = ColumnSet(),
 } where row < rows.size
+  claim is_heap(@written.items(), is_below)
   claim every row in @written.items() { row < @rows.size }
+  claim @listed_count <= @rows.size
+  claim every row in 0..@listed_count { @rows[row].is_new() or @written.items().has(row) }
 
 // Returns the screen as it is once all of the output has been sent to it.
 pub fn Screen.after(output: [u8]) -> Screen {
@@ -41,7 +44,34 @@ pub fn Screen.after(output: [u8]) -> Screen {
   screen
 }
 
+spec fn is_move(command: Command) -> Bool {
+  command is :up(_) | :up_to_line_start(_) | :down(_) | :down_to_line_start(_)
+    or command is :left(_) | :right(_) | :to_column(_)
+}
+
 fn Screen.run(edit self, take command: Command) {
+  // No line is lost to a redraw that didn't touch it, and erasing below leaves no old text there.
+  claim every row, before in old @rows {
+    if command is :erase_below and row > old @row {
+      @rows[row].is_new()
+    } else {
+      row == old @row or identical(@rows[row], before)
+    }
+  }
+
+  // Only a newline adds a line, and nothing removes one.
+  claim @rows.size
+    == if command is :newline { max(old @rows.size, old @row + 2) } else { old @rows.size }
+
+  // A move changes no text and no style, and never takes the cursor further past column 1,000.
+  claim if is_move(command) {
+    identical(@rows, old @rows) and @style == old @style and @column < max(1000, old @column + 1)
+  }
+
+  claim if command is :erase(_) | :erase_below {
+    @row == old @row and @column == old @column and @style == old @style
+  }
+
   match take command {
     :print(text) => @print(text)
     :set_style(parameters) => @style.apply(parameters)
@@ -76,6 +106,8 @@ fn Screen.print(edit self, take text: Printable) {
 }
 
 fn Screen.clear_rows_below(edit self) {
+  claim every row in @row + 1..@rows.size { @rows[row].is_new() }
+
   for row in @listed_count..@rows.size {
     if not @rows[row].is_new() { @written.push(row, is_below) }
   }

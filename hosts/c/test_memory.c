@@ -71,6 +71,17 @@ int main(void) {
     }
   }
 
+  // Erasing below makes a list of the lines that have text, which has to fit in their budget too.
+  for (size_t wanted = million / 2; wanted <= million; wanted += million / 32) {
+    add("x\n", wanted / 2);
+    add("\033[J", 1);
+    all_fit &= fits("one-letter lines and an erasure", UINT64_MAX, fixed_bytes + 150 * size);
+  }
+
+  // This asks for 400 MB of gaps by moving right.
+  add("\033[999Cx\n", 400 * 1000);
+  all_fit &= fits("moving right", 2 * million, 70 * million);
+
   // This asks for 80 GB of gaps, and those past the limit are never made.
   add("\n", 100 * 1000);
   add("\t", 100 * 1000);

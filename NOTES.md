@@ -1,30 +1,23 @@
 # Notes
 
 ## Open questions
-- **Is a tab one of the controls to discard?** It's kept, since words would run together without it.
-- **What does the limit count, and what happens there?** It counts the bytes of the final text, with
-  one for each line's end. The first lines that fit are kept whole, and the caller is told how many
-  were left out. A failed build's last lines may matter more than its first. Tags aren't counted, so
-  the HTML of short, heavily styled lines can be over 100 times the limit.
-- **Should a log that takes too much memory still show something?** Rule 6 relies on the server
-  calling inside `flatlog_TRY` with a capped heap, as both samples do. Such a log is then refused
-  whole, even if the lines that fit in the limit would have been small. 24 MB of `yes` is too much
-  for 2 GiB.
-- **Should a sequence carry on past a newline or another control in its middle?** In a terminal it
-  does. Here it's taken as cut off, so that a killed program can't hide later lines. So a NUL inside
-  `ESC[31m` leaves the rest as text, as does a newline in a string that a bell closes.
-- **Should dim text keep its background's full color?** In HTML the background fades along with it.
+None.
 
 ## Rules that must always hold
 1. I see what the terminal showed in the end, with each progress bar in its last state, if the log
-   moves the cursor and erases only by the controls that are applied.
+   moves the cursor and erases only by the controls that are applied. No line is lost to a redraw
+   that didn't touch it.
 2. An excerpt shows the same characters and styles as those lines in the full log.
 3. Terminal text can only change styles in my terminal, and always leaves styling off.
 4. Nothing in a log becomes markup in my page.
 5. No cursor movement, or anything else in a log, grows the result past my limit.
 6. No log, however damaged, crashes or hangs my server.
+7. Time stays in proportion to the log and its result however it moves and erases, and redraws of the
+   same lines don't pile up in memory.
 
 ## Other rules
+- Tabs, moves down and sideways, and `ESC[J` are applied, though SPEC.md doesn't list them. Columns
+  count from 1 here.
 - The terminal is endlessly wide and tall. Nothing wraps, and a move up stops at the first line.
 - A newline also returns to the first column. A move up by `ESC[nA` or `ESC M` keeps its column, and
   one by `ESC[nF` doesn't.
@@ -42,16 +35,21 @@
 - A gap left by a tab, a move or an erasure becomes unstyled spaces, or nothing at a line's end.
   Spaces that a program wrote are kept.
 - Empty lines at the end are dropped, from the cursor's last line down.
-- A line that doesn't fit in the limit is left out whole, along with all that follow it.
+- The limit counts the final text and not its tags, and `flatten` keeps the first lines that fit. A
+  line that doesn't fit is left out whole, along with all that follow it.
+- A call that runs out of its heap is refused whole. Rule 6 relies on the server calling inside
+  `flatlog_TRY` with a capped heap, as both samples do.
 - The styles are 16, 256 and 24-bit colors, bold, dim, italic, underline, inverse, hidden and
   strikethrough. Blinking, an underline's shape and color, and colors that are out of range are ignored.
+- Dim text may fade its background in HTML.
 - Bytes that aren't UTF-8 become U+FFFD. U+0080 to U+009F, the Unicode line separators and the marks
   that reorder text are discarded, each by itself.
 - A wide character takes two columns, and disappears if either is overwritten or erased.
 - An accent or other character with no width joins the one that was last written on its line, if the
   cursor is just after that. Otherwise it's dropped.
 - A link keeps its text and loses its address.
-- A sequence that's cut off is discarded, and never hides the next line.
+- A sequence that's cut off is discarded, and never hides the next line. A control in the middle of a
+  sequence cuts it off, so a NUL inside `ESC[31m` leaves the rest as text.
 - A control string, such as a title or a picture, can span lines only if `ESC \` closes it. Any other
   ends at a bell, or is taken to be cut off at the end of its line.
 - Every line of an excerpt ends with a newline. Terminal text assumes that styling is off before it,

@@ -18,8 +18,8 @@ pub type Log { lines: List<Line>, omitted_line_count: Size }
 // The lines that were asked for aren't all in the log, or their range is backward.
 pub data BadRange { line_count: Size }
 
-// Applies the colors, carriage returns, backspaces, line erasures and upward moves in `captured`,
-// which can be any bytes, and discards its other controls.
+// Applies the colors, carriage returns, backspaces, tabs, moves up, down and sideways, and erasures
+// in a line or below the cursor in `captured`, which can be any bytes. Discards its other controls.
 //
 // The result's text takes at most `max_bytes`, counting one byte for each line's end. If there's
 // more, it has the first lines that fit, so check `omitted_line_count` and tell your reader.

@@ -10,10 +10,17 @@ None.
 2. An excerpt shows the same characters and styles as those lines in the full log.
 3. Terminal text can only change styles in my terminal, and always leaves styling off.
 4. Nothing in a log becomes markup in my page.
-5. No cursor movement, or anything else in a log, grows the result past my limit.
+5. No cursor movement, or anything else in a log, grows the result past my limit. A beginning and an
+   end share that one limit.
 6. No log, however damaged, crashes or hangs my server.
 7. Time stays in proportion to the log and its result however it moves and erases, and redraws of the
    same lines don't pile up in memory.
+8. Every kept line has the same characters and styles as the line of its number in the full log, which
+   is what `flatten` gives with no limit. Kept lines are in order, none is there twice, and with those
+   left out they add up to the full log.
+9. A runaway build's length doesn't use up my heap in `flatten_ends`. If the cursor never goes more than
+   1,000 lines above the lowest that it has reached, memory doesn't grow with the lines left out. Any
+   other log still gives the right lines, in about the memory that `flatten` takes.
 
 ## Other rules
 - Tabs, moves down and sideways, and `ESC[J` are applied, though SPEC.md doesn't list them. Columns
@@ -37,6 +44,14 @@ None.
 - Empty lines at the end are dropped, from the cursor's last line down.
 - The limit counts the final text and not its tags, and `flatten` keeps the first lines that fit. A
   line that doesn't fit is left out whole, along with all that follow it.
+- `flatten_ends` keeps all of a log that fits in the limit. Otherwise it keeps the first lines that fit
+  in the share, and then the last that fit in what those leave of the limit. A share above the limit
+  counts as the limit. Each side stops at the first line that doesn't fit, so there's one cut, and
+  either side of it may be empty.
+- Only the final text decides which lines are kept, however far up a late redraw reaches. A style that's
+  set in a line that's left out carries on.
+- Kept lines count from 0 with no break at the cut, and an excerpt that crosses it has nothing there.
+  If no line was left out, or the log came from `flatten`, all of them come before the cut.
 - A call that runs out of its heap is refused whole. Rule 6 relies on the server calling inside
   `flatlog_TRY` with a capped heap, as both samples do.
 - The styles are 16, 256 and 24-bit colors, bold, dim, italic, underline, inverse, hidden and

@@ -131,23 +131,52 @@ pub fn Row.is_empty(edit self, edit covered: ColumnSet) -> Bool {
   @strokes.is_empty()
 }
 
-// Returns the row as a line, with spaces for its gaps, and takes its size out of `room`. Returns
-// none if it doesn't fit, which is found before any gap that's too large is filled.
-pub fn Row.into_line(take self, edit room: Size, edit covered: ColumnSet) -> Line? {
-  claim if result is some(line) { room == old room - line.size() } else { room == old room }
-  claim if (old self).is_new() and result is some(line) { line.spans.is_empty() }
+// A row that won't change again. Its gaps aren't filled yet, so a huge one costs nothing unless its
+// line is kept.
+pub type FinishedRow {
+  strokes: List<Stroke>,
+  // What its line counts for against the caller's limit.
+  pub readonly size: Size,
+}
 
-  @settle(edit covered)
+pub fn Row.finish(take self, edit covered: ColumnSet) -> FinishedRow {
+  if not @is_new() { @settle(edit covered) }
 
-  var line = Line(), column: Size = 0, room_left = try Size.of(room - 1)
+  var size: Size = 1, column: Size = 0
+  for stroke in @strokes {
+    size = Size.of(size + stroke.gap_after(column) + stroke.text.text.size)
+      else panic("no log is long enough for a line of 2^56 bytes")
+    column = stroke.columns.end
+  }
+
+  FinishedRow { strokes: take @strokes, size }
+}
+
+fn Stroke.gap_after(self, column: Size) -> Size {
+  Size.of(@columns.start - column) else panic("settled strokes don't overlap")
+}
+
+// Returns the row as a line, with spaces for its gaps.
+pub fn FinishedRow.into_line(take self) -> Line {
+  claim result.size() == (old self).size
+
+  var line = Line(), column: Size = 0
   for stroke in take @strokes {
-    gap = Size.of(stroke.columns.start - column) else panic("settled strokes don't overlap")
-    room_left = try Size.of(room_left - gap - stroke.text.text.size)
-    line.add(Printable.spaces(gap), plain)
+    gap = stroke.gap_after(column)
+    if gap > 0 { line.add(Printable.spaces(gap), plain) }
     line.add(stroke.text, stroke.style)
     column = stroke.columns.end
   }
 
-  room = room_left
   line
+}
+
+// Returns the row as a line, and takes its size out of `room`. Returns none if it doesn't fit.
+pub fn Row.into_line(take self, edit room: Size, edit covered: ColumnSet) -> Line? {
+  claim if result is some(line) { room == old room - line.size() } else { room == old room }
+  claim if (old self).is_new() and result is some(line) { line.spans.is_empty() }
+
+  finished = @finish(edit covered)
+  room = try Size.of(room - finished.size)
+  finished.into_line()
 }

@@ -4,6 +4,7 @@
 must only panic explicitly
 
 import ./src/display { displays, line_cells }
+import ./src/ends { Ends }
 import ./src/html
 import ./src/line { Line, Span }
 import ./src/page { line_marks, renders }
@@ -12,8 +13,9 @@ import ./src/screen { Screen }
 import ./src/style { plain }
 import ./src/terminal
 
-// The final lines of a log, which count from 0. Nothing changes them once they're made.
-pub type Log { lines: List<Line>, omitted_line_count: Size }
+// The final lines that were kept of a log, which count from 0 with no break where others were left
+// out. Nothing changes them once they're made.
+pub type Log { lines: List<Line>, line_count_before_cut: Size, omitted_line_count: Size }
 
 // The lines that were asked for aren't all in the log, or their range is backward.
 pub data BadRange { line_count: Size }
@@ -27,23 +29,47 @@ export fn flatten(captured: [u8], max_bytes: u64) -> Log {
   claim result.lines.sum(line => line.spans.sum(span => span.text.size) + 1) <= max_bytes
   claim terminates
 
-  // No text is too large for a Size, so a higher limit is the same as none.
-  room = Size(min(max_bytes, 1 << 56))
-  (lines, omitted_line_count) = Screen.after(captured).into_lines(room)
-  Log { lines, omitted_line_count }
+  (lines, omitted_line_count) = Screen.after(captured).into_lines(as_limit(max_bytes))
+  line_count_before_cut = lines.size
+  Log { lines, line_count_before_cut, omitted_line_count }
 }
+
+// Flattens as `flatten` does, but if the text takes more than `max_bytes`, cuts lines out of its
+// middle. The result has the first lines that fit in `beginning_share` bytes, and then the last
+// that fit in what those leave of `max_bytes`. A share above the limit counts as the limit.
+export fn flatten_ends(captured: [u8], max_bytes: u64, beginning_share: u64) -> Log {
+  var ends = Ends(as_limit(max_bytes), as_limit(beginning_share))
+  Screen.after(captured).finish(edit ends)
+  (lines, line_count_before_cut, omitted_line_count) = ends.into_lines()
+  Log { lines, line_count_before_cut, omitted_line_count }
+}
+
+// No text is too large for a Size, so a higher limit is the same as none.
+fn as_limit(bytes: u64) -> Size { Size(min(bytes, 1 << 56)) }
 
 export fn Log.line_count(self) -> Size { @lines.size }
 
 // Returns how many more lines the log would have had without its limit.
 export fn Log.omitted_line_count(self) -> Size { @omitted_line_count }
 
+// Returns how many of the kept lines come before those that were left out, or all of them if none
+// was.
+export fn Log.line_count_before_cut(self) -> Size { @line_count_before_cut }
+
+// Returns the number that a kept line would have had without the limit, counting from 0.
+export fn Log.line_number(self, line: Int) -> Int fails BadRange {
+  claim succeeds == (0 <= line < @line_count())
+
+  @check_line(line)
+  if line < @line_count_before_cut { line } else { line + @omitted_line_count }
+}
+
 // Returns a line's spans from left to right, which the log still owns. An empty line has none.
 export fn Log.spans(self, line: Int) -> [Span] fails BadRange {
   claim succeeds == (0 <= line < @line_count())
   claim if succeeds { result == @lines[line].spans }
 
-  if not 0 <= line < @lines.size { fail BadRange { line_count: @lines.size } }
+  @check_line(line)
   @lines[line].spans
 }
 
@@ -71,6 +97,10 @@ export fn Log.html(self, start: Int, end: Int) -> Text fails BadRange {
 
   @check_range(start, end)
   html.write(@lines[start..end])
+}
+
+fn Log.check_line(self, line: Int) {
+  if not 0 <= line < @lines.size { fail BadRange { line_count: @lines.size } }
 }
 
 fn Log.check_range(self, start: Int, end: Int) {

@@ -2,6 +2,7 @@
 
 import ./columns { ColumnSet, Columns, all_columns, no_columns, right_of }
 import ./commands { Command, Erasure, first_command }
+import ./ends { Ends }
 import ./line { Line }
 import ./printable { Printable }
 import ./row { Row }
@@ -135,10 +136,8 @@ fn spared_by(erasure: Erasure, cursor: Size) -> Columns {
   }
 }
 
-// Returns the first lines that fit in `max_bytes`, and the number of lines after those.
-pub fn Screen.into_lines(take self, max_bytes: Size) -> (List<Line>, Size) {
-  claim result.0.sum(line => line.size()) <= max_bytes
-
+// Returns the rows that are lines of the log, and the scratch space to finish them with.
+fn Screen.into_rows(take self) -> (List<Row>, ColumnSet) {
   Screen { rows, row: cursor_row, covered, .. } = take self
   var rows_left = rows, scratch = covered
 
@@ -147,9 +146,17 @@ pub fn Screen.into_lines(take self, max_bytes: Size) -> (List<Line>, Size) {
     rows_left.pop()
   }
 
-  line_count = rows_left.size
+  (rows_left, scratch)
+}
+
+// Returns the first lines that fit in `max_bytes`, and the number of lines after those.
+pub fn Screen.into_lines(take self, max_bytes: Size) -> (List<Line>, Size) {
+  claim result.0.sum(line => line.size()) <= max_bytes
+
+  var (rows, scratch) = @into_rows()
+  line_count = rows.size
   var lines = List<Line>(), room = max_bytes
-  for row in take rows_left {
+  for row in take rows {
     invariant lines.sum(line => line.size()) == max_bytes - room
 
     line = row.into_line(edit room, edit scratch) else break
@@ -158,4 +165,10 @@ pub fn Screen.into_lines(take self, max_bytes: Size) -> (List<Line>, Size) {
 
   omitted_count = line_count - lines.size
   (lines, omitted_count)
+}
+
+// Gives `ends` each of the log's lines that's on the screen.
+pub fn Screen.finish(take self, edit ends: Ends) {
+  var (rows, scratch) = @into_rows()
+  for row in take rows { ends.add(row.finish(edit scratch)) }
 }

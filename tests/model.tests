@@ -2,7 +2,7 @@
 // steps and not bytes, and calls none of the library's code.
 
 import random
-import /flatlog { flatten }
+import /flatlog { Log, flatten, flatten_ends }
 import /src/style { Color, Rgb, Style }
 
 table Glyph | text: Str | width: Int {
@@ -220,9 +220,14 @@ fn expect_agreement(steps: [Step], max_bytes: u16) {
 
   log = flatten(steps.map(step => step.bytes()).join(""), max_bytes)
   expect log.line_count() == kept and log.omitted_line_count() == full.size - kept
+  expect log.line_count_before_cut() == kept
   for index in 0..kept {
-    expect log.spans(index).map(span => Look { text: span.text, style: span.style }) == full[index]
+    expect looks_of(log, index) == full[index] and log.line_number(index) == index
   }
+}
+
+fn looks_of(log: Log, line: Int) -> List<Look> {
+  log.spans(line).map(span => Look { text: span.text, style: span.style })
 }
 
 test "any steps give the model's lines" (steps: List<Step>, max_bytes: u8) {
@@ -309,4 +314,45 @@ test "erasing below gives the model's lines, wherever the last writes were" (see
   }
 
   for end in 50..=steps.size by 10 { expect_agreement(steps[..end], u16.max_value()) }
+}
+
+// Returns the numbers of the lines that are kept before the cut, and of those after it.
+fn model_ends(sizes: [Int], max_bytes: Int, share: Int) -> (List<Int>, List<Int>) {
+  numbers = List.filled_by(sizes.size, number => Int(number))
+  if sizes.sum() <= max_bytes { return (numbers, []) }
+
+  var cut_start = sizes.size
+  while sizes[..cut_start].sum() > min(share, max_bytes) { cut_start -= 1 }
+  var cut_end = cut_start
+  while sizes[..cut_start].sum() + sizes[cut_end..].sum() > max_bytes { cut_end += 1 }
+  (numbers[..cut_start], numbers[cut_end..])
+}
+
+fn expect_ends_agree(steps: [Step], max_bytes: u16, share: u16) {
+  full = model_lines(steps)
+  sizes = full.map(line => line.sum(look => look.text.size) + 1)
+  (beginning, end) = model_ends(sizes, max_bytes, share)
+  kept = beginning + end
+
+  log = flatten_ends(steps.map(step => step.bytes()).join(""), max_bytes, share)
+  expect log.line_count() == kept.size and log.omitted_line_count() == full.size - kept.size
+  expect log.line_count_before_cut() == beginning.size
+  for index, number in kept {
+    expect looks_of(log, index) == full[number] and log.line_number(index) == number
+  }
+}
+
+test "any steps give the model's beginning and end" (steps: List<Step>, max_bytes: u8, share: u8) {
+  expect_ends_agree(steps, max_bytes, share)
+}
+
+test "many redrawn lines give the model's beginning and end" (seed: u32) {
+  var rng = random.new(seed), steps = List<Step>()
+  for _ in 0..150 {
+    steps.push(if rng.below(3) == 0 { :newline } else { roaming_step(edit rng) })
+  }
+
+  for _ in 0..8 {
+    expect_ends_agree(steps, u16(rng.below(150)), u16(rng.below(80)))
+  }
 }

@@ -37,9 +37,27 @@ export fn flatten(captured: [u8], max_bytes: u64) -> Log {
 // Flattens as `flatten` does, but if the text takes more than `max_bytes`, cuts lines out of its
 // middle. The result has the first lines that fit in `beginning_share` bytes, and then the last
 // that fit in what those leave of `max_bytes`. A share above the limit counts as the limit.
+//
+// Memory doesn't grow with the lines that are left out, unless the cursor goes more than 1,000
+// lines above the lowest that it has reached.
 export fn flatten_ends(captured: [u8], max_bytes: u64, beginning_share: u64) -> Log {
-  var ends = Ends(as_limit(max_bytes), as_limit(beginning_share))
-  Screen.after(captured).finish(edit ends)
+  keep_ends(captured, as_limit(max_bytes), as_limit(beginning_share), usual_reach)
+}
+
+// How far above its lowest line a log's cursor can go without costing memory for every line.
+const usual_reach = 1000
+
+// The result is the same for any `reach`, which only decides how much memory is needed.
+fn keep_ends(captured: [u8], max_bytes: Size, share: Size, reach: u16) -> Log {
+  var ends = Ends(max_bytes, share)
+  if take Screen.after_scrolling(captured, reach, edit ends) is some(screen) {
+    screen.finish(edit ends)
+  } else {
+    // A row that was taken as finished may be redrawn, so this starts again and holds them all.
+    ends = Ends(max_bytes, share)
+    Screen.after(captured).finish(edit ends)
+  }
+
   (lines, line_count_before_cut, omitted_line_count) = ends.into_lines()
   Log { lines, line_count_before_cut, omitted_line_count }
 }

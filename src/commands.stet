@@ -51,8 +51,9 @@ spec fn is_closed_string(input: [u8], size: Int) -> Bool {
     }
 }
 
-// Returns the first command in `input`, and the number of bytes that it takes up.
-pub fn first_command(input: [u8]) -> (Command, Int) {
+// Returns the first command in `input`, and the number of bytes that it takes up. It's inline for
+// the same reason as `Screen.run`.
+pub inline fn first_command(input: [u8]) -> (Command, Int) {
   require input.size > 0
   claim 1 <= result.1 <= input.size
 

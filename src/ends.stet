@@ -4,11 +4,11 @@
 import ./line { Line }
 import ./row { FinishedRow }
 
+// No row becomes a line until the log is over. Filling the gaps of one that isn't kept after all
+// could take far more time and memory than reading the log does.
 pub type Ends {
-  beginning: List<Line> = [],
+  beginning: List<FinishedRow> = [],
   omitted_count: Size = 0,
-  // These stay rows until the log is over, since most will be pushed out, and filling all of their
-  // gaps could take far longer than reading the log.
   end: Deque<FinishedRow> = Deque(),
   end_bytes: Size = 0,
   // What the beginning leaves of the limit, and of its share.
@@ -23,11 +23,12 @@ pub fn Ends.new(max_bytes: Size, share: Size) -> Ends {
 }
 
 pub fn Ends.add(edit self, take row: FinishedRow) {
+  row.shrink_to_fit()
   is_in_beginning = @omitted_count == 0 and @end.is_empty()
   if is_in_beginning and row.size <= @share_left {
     @share_left -= row.size
     @room -= row.size
-    @beginning.push(row.into_line())
+    @beginning.push(row)
     return
   }
 
@@ -47,8 +48,9 @@ pub fn Ends.add(edit self, take row: FinishedRow) {
 // Returns the kept lines, how many of them come before the cut, and how many were left out there.
 pub fn Ends.into_lines(take self) -> (List<Line>, Size, Size) {
   Ends { beginning, omitted_count, end, .. } = take self
-  var lines = beginning, rows_left = end
-  lines.reserve_exact(rows_left.size)
+  var lines = List<Line>(), rows_left = end
+  lines.reserve_exact(beginning.size + rows_left.size)
+  for row in take beginning { lines.push(row.into_line()) }
   before_end = lines.size
   while rows_left.pop_front() is some(row) { lines.push(row.into_line()) }
 

@@ -156,6 +156,9 @@ fn Stroke.gap_after(self, column: Size) -> Size {
   Size.of(@columns.start - column) else panic("settled strokes don't overlap")
 }
 
+// Frees the room for more strokes, which is most of what a short row holds.
+pub fn FinishedRow.shrink_to_fit(edit self) { @strokes.shrink_to_fit() }
+
 // Returns the row as a line, with spaces for its gaps.
 pub fn FinishedRow.into_line(take self) -> Line {
   claim result.size() == (old self).size

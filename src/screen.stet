@@ -1,4 +1,4 @@
-// A terminal that's endlessly wide and tall, so nothing wraps or scrolls out of the cursor's reach.
+// A terminal that's endlessly wide and tall, so nothing wraps, and the cursor can reach any line.
 
 import ./columns { ColumnSet, Columns, all_columns, no_columns, right_of }
 import ./commands { Command, Erasure, first_command }
@@ -45,12 +45,53 @@ pub fn Screen.after(output: [u8]) -> Screen {
   screen
 }
 
+// Does the same in little memory, by giving `ends` the rows that are more than `reach` above the
+// lowest. Returns none if the cursor goes back to one of those, and `ends` is then of no use.
+pub fn Screen.after_scrolling(output: [u8], reach: u16, edit ends: Ends) -> Screen? {
+  // Scrolling visits every row, so it waits until it can take a fifth of them.
+  last_row = Int(reach) + reach / 4
+  var screen = Screen {}, at = 0, has_scrolled = false
+  while at < output.size {
+    (command, size) = first_command(output[at..])
+    if has_scrolled and screen.passes_top(command) { return none }
+
+    screen.run(command)
+    at += size
+    if screen.row > last_row {
+      screen.scroll(screen.row - reach, edit ends)
+      has_scrolled = true
+    }
+  }
+
+  screen
+}
+
+fn Screen.passes_top(self, command: Command) -> Bool {
+  command is :up(count) | :up_to_line_start(count) and count > @row
+}
+
+// Moves the first rows to `ends`. They're above the cursor, so even empty ones are lines of the
+// log.
+fn Screen.scroll(edit self, count: Size, edit ends: Ends) {
+  require count <= @row
+
+  @row -= count
+  @listed_count = 0
+  @written.clear()
+  for at in 0..count {
+    ends.add(replace(edit @rows[at], Row()).finish(edit @covered))
+  }
+
+  @rows.remove_range(0, count)
+}
+
 spec fn is_move(command: Command) -> Bool {
   command is :up(_) | :up_to_line_start(_) | :down(_) | :down_to_line_start(_)
     or command is :left(_) | :right(_) | :to_column(_)
 }
 
-fn Screen.run(edit self, take command: Command) {
+// It's inline because a call for each command would slow `flatten` by about 5%.
+inline fn Screen.run(edit self, take command: Command) {
   // No line is lost to a redraw that didn't touch it, and erasing below leaves no old text there.
   claim every row, before in old @rows {
     if command is :erase_below and row > old @row {

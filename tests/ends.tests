@@ -106,6 +106,12 @@ test "a redraw counts however far up it reaches" {
   }
 }
 
+test "an erasure from far up brings back lines that had been pushed out" {
+  captured = "a\nb\nc\nd\n{"y\n".repeat(5000)}{each("{csi}5000A", "\u{1b}M".repeat(5000))}{csi}J"
+  expect kept(flatten_ends(captured, 6, 2))
+    == Kept { lines: ["a", "c", "d"], numbers: [0, 2, 3], before_cut: 1, omitted: 1 }
+}
+
 test "from flatten, each line's number is its own and all come before the cut" {
   expect kept(flatten(build, 12))
     == Kept { lines: ["start", red("one")], numbers: [0, 1], before_cut: 2, omitted: 3 }

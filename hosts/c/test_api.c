@@ -93,15 +93,23 @@ static void release(void *context, void *block) {
   free(block);
 }
 
-static void test_any_allocation_can_fail(void) {
-  static char captured[200 * (sizeof sample - 1) + 1];
+static void flatten_all(flatlog_Bytes captured, flatlog_Log *log) {
+  flatlog_flatten(captured, UINT64_MAX, log);
+}
+
+static void flatten_all_as_ends(flatlog_Bytes captured, flatlog_Log *log) {
+  flatlog_flatten_ends(captured, UINT64_MAX, 1000, log);
+}
+
+static void test_any_allocation_can_fail(void flatten(flatlog_Bytes, flatlog_Log *)) {
+  char captured[200 * (sizeof sample - 1) + 1] = "";
   for (int i = 0; i < 200; i++) strcat(captured, sample);
 
   for (volatile int allowed = 0;; allowed++) {
     Blocks blocks = {.left = allowed};
     flatlog_Heap heap = {.allocate = allocate, .release = release, .context = &blocks};
     flatlog_Log log;
-    flatlog_TryStatus status = flatlog_TRY(&heap, flatlog_flatten(bytes_of(captured), UINT64_MAX, &log));
+    flatlog_TryStatus status = flatlog_TRY(&heap, flatten(bytes_of(captured), &log));
     if (status == flatlog_RETURNED) status = flatlog_TRY(&heap, flatlog_Log_html(&log, 0, 401));
     if (status == flatlog_RETURNED) status = flatlog_TRY(&heap, flatlog_Log_terminal_text(&log, 0, 401));
     if (status == flatlog_RETURNED) {
@@ -145,6 +153,7 @@ int main(void) {
   test_spans_outlive_the_input();
   test_limits_and_ranges();
   test_memory_can_be_capped();
-  test_any_allocation_can_fail();
+  test_any_allocation_can_fail(flatten_all);
+  test_any_allocation_can_fail(flatten_all_as_ends);
   test_threads_share_a_log();
 }

@@ -102,6 +102,35 @@ static void test_cursor_that_goes_further(void) {
   expect_counts(1, 0, 0);
 }
 
+// README.md quotes these budgets.
+static void test_budgets(void) {
+  static const struct {
+    const char *name, *line;
+    size_t bytes_per_byte;
+  } kinds[] = {
+      {"plain lines", "gcc -O2 -Wall -c src/some/module.c -o build/some/module.o\n", 8},
+      {"colored lines", "\033[1;32m   Compiling\033[0m some-crate v1.2.3 (crates/some-crate)\n", 17},
+      {"empty lines", "\n", 130},
+      {"one-letter lines", "y\n", 130},
+      {"spinners", "|\b/\b-\b\\\b|\b/\b-\b\\\b|\b/\b-\b\\\b|\b/\b.\n", 130},
+      {"a color for each letter", "\033[31mx\033[32my\033[31mx\033[32my\033[31mx\033[32my\n", 190},
+  };
+  enum { fixed_bytes = 3 * million, screen_lines = 1250 };
+
+  // Lists grow by doubling, so these limits cover a whole doubling.
+  for (size_t kind = 0; kind < sizeof kinds / sizeof *kinds; kind++) {
+    size = 0;
+    add(kinds[kind].line, million / 4);
+    for (size_t limit = 100 * 1000; limit <= 200 * 1000; limit += 100 * 1000 / 3) {
+      size_t text_bytes = limit + screen_lines * strlen(kinds[kind].line);
+      for (size_t share = 0; share <= limit; share += limit / 2) {
+        keep(kinds[kind].name, limit, share, fixed_bytes + kinds[kind].bytes_per_byte * text_bytes);
+        assert(flatlog_Log_omitted_line_count(&kept) > 0);
+      }
+    }
+  }
+}
+
 int main(void) {
   alarm(120);
   captured = malloc(capacity);
@@ -111,6 +140,7 @@ int main(void) {
   test_runaway_job("bar\n\033[A\033[Jy\n");
   test_cursor_that_stays_within_reach();
   test_cursor_that_goes_further();
+  test_budgets();
 
   flatlog_free_heap(&heap);
   free(captured);

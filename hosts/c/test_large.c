@@ -19,19 +19,36 @@ static void add(const char *text, size_t count) {
   for (size_t i = 0; i < count; i++, size += length) memcpy(captured + size, text, length);
 }
 
+static size_t bytes_in(const flatlog_Log *log) {
+  size_t total = 0;
+  for (int64_t line = 0; line < flatlog_Log_line_count(log); line++) {
+    flatlog_SpanSlice spans = flatlog_Log_spans(log, line).ok;
+    for (size_t i = 0; i < spans.size; i++) total += spans.data[i].text.size;
+    total += 1;
+  }
+
+  return total;
+}
+
+// Keeps the ends of what was added, with half of the limit as the share, and checks the result's size.
+static void expect_ends(uint64_t max_bytes, int64_t line_count, int64_t omitted_count, size_t bytes) {
+  flatlog_Log log;
+  flatlog_flatten_ends((flatlog_Bytes){captured, size}, max_bytes, max_bytes / 2, &log);
+  assert(flatlog_Log_line_count(&log) == line_count);
+  assert(flatlog_Log_omitted_line_count(&log) == omitted_count);
+  assert(bytes_in(&log) == bytes);
+  flatlog_drop_Log(&log);
+}
+
 // Flattens what was added, checks how large the result is, and starts a new log.
 static void expect(uint64_t max_bytes, int64_t line_count, int64_t omitted_count, size_t bytes) {
+  if (omitted_count == 0) expect_ends(max_bytes, line_count, 0, bytes);
+
   flatlog_Log log;
   flatlog_flatten((flatlog_Bytes){captured, size}, max_bytes, &log);
   assert(flatlog_Log_line_count(&log) == line_count);
   assert(flatlog_Log_omitted_line_count(&log) == omitted_count);
-
-  size_t total = (size_t)line_count;
-  for (int64_t line = 0; line < line_count; line++) {
-    flatlog_SpanSlice spans = flatlog_Log_spans(&log, line).ok;
-    for (size_t i = 0; i < spans.size; i++) total += spans.data[i].text.size;
-  }
-  assert(total == bytes);
+  assert(bytes_in(&log) == bytes);
 
   flatlog_TextOrBadRange excerpts[] = {flatlog_Log_html(&log, 0, line_count),
                                        flatlog_Log_terminal_text(&log, 0, line_count)};
@@ -71,6 +88,7 @@ int main(void) {
   add("\n", million);
   add("\t", million);
   add("\033[Ax\b", million);
+  expect_ends(20 * million, 2, million - 2, 2 * (8 * million + 2));
   expect(20 * million, 2, million - 2, 2 * (8 * million + 2));
 
   // The same, but each gap is erased again.
@@ -84,6 +102,10 @@ int main(void) {
   add("\033[1000000Fy\033[999999Bz\033[99999999999E", million);
   expect(UINT64_MAX, million, 0, 2 * million + 1);
 
+  // A redraw of the first line after each of a million lines is added.
+  add("x\n\033[9999999Fy\033[9999999E", million);
+  expect(UINT64_MAX, million, 0, 2 * million);
+
   // Redraws at the end of a very long line, and then of each of its columns from right to left.
   add("x", million);
   add("\033[Dy", million);
@@ -92,6 +114,7 @@ int main(void) {
 
   // A million lines that each ask for a huge gap, and then the same with each gap erased again.
   add("\033[99999999999999999999Cx\n", million);
+  expect_ends(20 * 1001, 20, million - 20, 20 * 1001);
   expect(20 * 1001, 20, million - 20, 20 * 1001);
   add("\033[99999999999Gx\033[D\033[K\n", million);
   expect(million, million, 0, million);

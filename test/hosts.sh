@@ -29,6 +29,11 @@ expect 0 '\033[0;32mone\033[0m\n\033[0;32mtwo & three\033[0m' text
 expect 0 '<span class="line"><span style="color:#0dbc79;">two &amp; three</span></span>' html 1 2
 expect 2 '' text 1 3
 expect 2 '' text 0 x
+expect 2 '' text --ends 9
+expect 2 '' text --ends -1 0
+expect 2 '' text --ends 9 1k
+expect 2 '' text --ends 18446744073709551616 0
+expect 2 '' text --ends 9 0 1
 expect 2 '' pdf
 expect 2 ''
 
@@ -51,3 +56,24 @@ if [ "$status" != 3 ] || [ "$got" != "$(printf 'ok\nexcerpt: too large, so the l
   echo "excerpt of a line over the limit: exited with $status" >&2
   exit 1
 fi
+
+# Usage: expect_ends STATUS OUTPUT_AND_ERRORS LIMIT SHARE [START END] < LOG
+expect_ends() {
+  wanted_status=$1 wanted=$(printf "$2") status=0
+  shift 2
+  got=$(dist/capped text --ends "$@" 2>&1) || status=$?
+  if [ "$status" != "$wanted_status" ] || [ "$got" != "$wanted" ]; then
+    echo "excerpt text --ends $*: exited with $status, and wrote: $got" >&2
+    exit 1
+  fi
+}
+
+left_out() { echo "excerpt: too large, so lines $1 through $2 were left out, counting from 0"; }
+
+seq 0 4 | expect_ends 0 '0\n1\n2\n3\n4' 10 2
+seq 0 4 | expect_ends 0 '0\n1\n2\n3\n4' 18446744073709551615 18446744073709551615
+seq 0 4 | expect_ends 3 "0\n3\n4\n$(left_out 1 2)" 6 2
+seq 0 4 | expect_ends 3 "0\n3\n$(left_out 1 2)" 6 2 0 2
+seq 0 4 | expect_ends 3 "$(left_out 0 4)" 0 0
+seq 0 4 | expect_ends 2 "excerpt: need 0 <= START <= END <= 3\n$(left_out 1 2)" 6 2 0 4
+seq 0 2999999 | expect_ends 3 "0\n2999999\n$(left_out 1 2999998)" 10 2

@@ -41,6 +41,9 @@ export fn flatten(captured: [u8], max_bytes: u64) -> Log {
 // Memory doesn't grow with the lines that are left out, unless the cursor goes more than 1,000
 // lines above the lowest that it has reached.
 export fn flatten_ends(captured: [u8], max_bytes: u64, beginning_share: u64) -> Log {
+  claim result.lines.sum(line => line.spans.sum(span => span.text.size) + 1) <= max_bytes
+  claim terminates
+
   keep_ends(captured, as_limit(max_bytes), as_limit(beginning_share), usual_reach)
 }
 

@@ -7,37 +7,39 @@ import ./row { FinishedRow }
 // No row becomes a line until the log is over. Filling the gaps of one that isn't kept after all
 // could take far more time and memory than reading the log does.
 pub type Ends {
+  pub readonly max_bytes: Size,
+  pub readonly share: Size,
   beginning: List<FinishedRow> = [],
+  beginning_bytes: Size = 0,
   omitted_count: Size = 0,
   end: Deque<FinishedRow> = Deque(),
   end_bytes: Size = 0,
-  // What the beginning leaves of the limit, and of its share.
-  room: Size,
-  share_left: Size,
 }
-  claim @share_left <= @room
-  claim @end_bytes == @end.items().sum(row => row.size) and @end_bytes <= @room
+  claim @beginning_bytes == size_of(@beginning) and @end_bytes == size_of(@end.items())
+  claim @beginning_bytes <= @share <= @max_bytes and @beginning_bytes + @end_bytes <= @max_bytes
+
+spec fn size_of(rows: [FinishedRow]) -> Int { rows.sum(row => row.size) }
 
 pub fn Ends.new(max_bytes: Size, share: Size) -> Ends {
-  Ends { room: max_bytes, share_left: min(share, max_bytes) }
+  Ends { max_bytes, share: min(share, max_bytes) }
 }
 
 pub fn Ends.add(edit self, take row: FinishedRow) {
   row.shrink_to_fit()
   is_in_beginning = @omitted_count == 0 and @end.is_empty()
-  if is_in_beginning and row.size <= @share_left {
-    @share_left -= row.size
-    @room -= row.size
+  if is_in_beginning and @beginning_bytes + row.size <= @share {
+    @beginning_bytes += row.size
     @beginning.push(row)
     return
   }
 
-  while row.size > @room - @end_bytes and @end.pop_front() is some(oldest) {
+  room = @max_bytes - @beginning_bytes
+  while @end_bytes + row.size > room and @end.pop_front() is some(oldest) {
     @end_bytes -= oldest.size
     @omitted_count += 1
   }
 
-  if row.size <= @room - @end_bytes {
+  if @end_bytes + row.size <= room {
     @end_bytes += row.size
     @end.push_back(row)
   } else {
@@ -47,12 +49,23 @@ pub fn Ends.add(edit self, take row: FinishedRow) {
 
 // Returns the kept lines, how many of them come before the cut, and how many were left out there.
 pub fn Ends.into_lines(take self) -> (List<Line>, Size, Size) {
+  claim result.0.sum(line => line.size()) <= old @max_bytes
+
   Ends { beginning, omitted_count, end, .. } = take self
   var lines = List<Line>(), rows_left = end
   lines.reserve_exact(beginning.size + rows_left.size)
-  for row in take beginning { lines.push(row.into_line()) }
+  for at, row in take beginning {
+    invariant lines.sum(line => line.size()) == size_of((old @beginning)[..at])
+
+    lines.push(row.into_line())
+  }
+
   before_end = lines.size
-  while rows_left.pop_front() is some(row) { lines.push(row.into_line()) }
+  while rows_left.pop_front() is some(row) {
+    invariant lines.sum(line => line.size()) + size_of(rows_left.items()) <= old @max_bytes
+
+    lines.push(row.into_line())
+  }
 
   cut = if omitted_count == 0 { lines.size } else { before_end }
   (lines, cut, omitted_count)

@@ -138,12 +138,24 @@ pub type FinishedRow {
   // What its line counts for against the caller's limit.
   pub readonly size: Size,
 }
+  claim @size == line_size(@strokes)
+
+// A byte for each column and for the line's end, adjusted for text that isn't a byte a column.
+spec fn line_size(strokes: [Stroke]) -> Int {
+  end_column(strokes)
+    + 1
+    + strokes.sum(stroke => stroke.text.text.size - (stroke.columns.end - stroke.columns.start))
+}
+
+spec fn end_column(strokes: [Stroke]) -> Int { strokes.last()?.columns.end else 0 }
 
 pub fn Row.finish(take self, edit covered: ColumnSet) -> FinishedRow {
   if not @is_new() { @settle(edit covered) }
 
   var size: Size = 1, column: Size = 0
-  for stroke in @strokes {
+  for at, stroke in @strokes {
+    invariant size == line_size(@strokes[..at]) and column == end_column(@strokes[..at])
+
     size = Size.of(size + stroke.gap_after(column) + stroke.text.text.size)
       else panic("no log is long enough for a line of 2^56 bytes")
     column = stroke.columns.end
@@ -164,7 +176,10 @@ pub fn FinishedRow.into_line(take self) -> Line {
   claim result.size() == (old self).size
 
   var line = Line(), column: Size = 0
-  for stroke in take @strokes {
+  spec strokes = @strokes
+  for at, stroke in take @strokes {
+    invariant line.size() == line_size(strokes[..at]) and column == end_column(strokes[..at])
+
     gap = stroke.gap_after(column)
     if gap > 0 { line.add(Printable.spaces(gap), plain) }
     line.add(stroke.text, stroke.style)

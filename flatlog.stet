@@ -85,6 +85,13 @@ export fn Log.line_number(self, line: Int) -> Int fails BadRange {
   if line < @line_count_before_cut { line } else { line + @omitted_line_count }
 }
 
+// Kept lines' numbers are in order, with none twice, and none past the last line of the full log.
+pub proof fn line_numbers_rise(log: Log, line: Int, later: Int) {
+  require 0 <= line < later < log.line_count()
+  claim 0 <= log.line_number(line) < log.line_number(later)
+  claim log.line_number(later) < log.line_count() + log.omitted_line_count()
+}
+
 // Returns a line's spans from left to right, which the log still owns. An empty line has none.
 export fn Log.spans(self, line: Int) -> [Span] fails BadRange {
   claim succeeds == (0 <= line < @line_count())

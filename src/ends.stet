@@ -14,9 +14,19 @@ pub type Ends {
   omitted_count: Size = 0,
   end: Deque<FinishedRow> = Deque(),
   end_bytes: Size = 0,
+  // Every row so far.
+  pub readonly rows: ProofOnly<List<FinishedRow>> = proof_only([]),
 }
   claim @beginning_bytes == size_of(@beginning) and @end_bytes == size_of(@end.items())
   claim @beginning_bytes <= @share <= @max_bytes and @beginning_bytes + @end_bytes <= @max_bytes
+  claim @beginning.size + @omitted_count + @end.size == @rows.size
+  claim identical(@beginning, @rows[..@beginning.size])
+  claim identical(@end.items(), @rows[@beginning.size + @omitted_count..])
+  // Neither side has room for the next row.
+  claim if @rows.size > @beginning.size { @beginning_bytes + @rows[@beginning.size].size > @share }
+  claim if @omitted_count > 0 {
+    @beginning_bytes + @rows[@beginning.size + @omitted_count - 1].size + @end_bytes > @max_bytes
+  }
 
 spec fn size_of(rows: [FinishedRow]) -> Int { rows.sum(row => row.size) }
 
@@ -25,7 +35,10 @@ pub fn Ends.new(max_bytes: Size, share: Size) -> Ends {
 }
 
 pub fn Ends.add(edit self, take row: FinishedRow) {
+  claim identical(@rows, old @rows + [old row])
+
   row.shrink_to_fit()
+  @rows = proof_only(@rows + [row])
   is_in_beginning = @omitted_count == 0 and @end.is_empty()
   if is_in_beginning and @beginning_bytes + row.size <= @share {
     @beginning_bytes += row.size
@@ -50,6 +63,25 @@ pub fn Ends.add(edit self, take row: FinishedRow) {
 // Returns the kept lines, how many of them come before the cut, and how many were left out there.
 pub fn Ends.into_lines(take self) -> (List<Line>, Size, Size) {
   claim result.0.sum(line => line.size()) <= old @max_bytes
+
+  // The lines are those of the first rows and the last, and the rest are counted.
+  spec rows = old @rows
+  spec kept = result.0
+  spec cut_start = result.1
+  spec cut_end = result.1 + result.2
+  claim cut_start <= kept.size and kept.size + result.2 == rows.size
+  claim every at, line in kept {
+    line == rows[if at < cut_start { at } else { at + result.2 }].into_line()
+  }
+
+  // Nothing is left out of a log that fits.
+  claim if size_of(rows) <= old @max_bytes { cut_start == rows.size }
+
+  // Otherwise the beginning keeps to its share, and neither side could have had another line.
+  claim if cut_end > cut_start {
+    size_of(rows[..cut_start]) <= old @share < size_of(rows[..cut_start + 1])
+      and size_of(rows[..cut_start]) + size_of(rows[cut_end - 1..]) > old @max_bytes
+  }
 
   Ends { beginning, omitted_count, end, .. } = take self
   var lines = List<Line>(), rows_left = end

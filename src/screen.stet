@@ -75,6 +75,10 @@ fn Screen.passes_top(self, command: Command) -> Bool {
 fn Screen.scroll(edit self, count: Size, edit ends: Ends) {
   require count <= @row
 
+  // No row is lost, and the cursor stays on the same one.
+  claim ends.rows.size == (old ends).rows.size + count and identical(@rows, (old @rows)[count..])
+  claim @row == old @row - count and @column == old @column and @style == old @style
+
   @row -= count
   @listed_count = 0
   @written.clear()

@@ -31,11 +31,15 @@ pub type Ends {
 spec fn size_of(rows: [FinishedRow]) -> Int { rows.sum(row => row.size) }
 
 pub fn Ends.new(max_bytes: Size, share: Size) -> Ends {
+  claim result.max_bytes == max_bytes and result.share == min(share, max_bytes)
+  claim result.rows.is_empty()
+
   Ends { max_bytes, share: min(share, max_bytes) }
 }
 
 pub fn Ends.add(edit self, take row: FinishedRow) {
   claim identical(@rows, old @rows + [old row])
+  claim @max_bytes == old @max_bytes and @share == old @share
 
   row.shrink_to_fit()
   @rows = proof_only(@rows + [row])

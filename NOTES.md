@@ -1,7 +1,12 @@
 # Notes
 
 ## Open questions
-None.
+- Should a repeat's n have a limit? The ticket gives none, so one damaged number in `ESC[nb` can make a
+  line that's too long to keep, and `flatten` then leaves out the lines after it too. `flatten_ends`
+  still shows those.
+- Is it all right that repeats stop at column 2^53? No count of columns can follow every n, and rule 6
+  forbids a crash. It only changes the result if the log then moves left by more than 2^52 columns, or
+  erases in part what it wrote out there.
 
 ## Rules that must always hold
 1. I see what the terminal showed in the end, with each progress bar in its last state, if the log
@@ -21,10 +26,11 @@ None.
 9. A runaway build's length doesn't use up my heap in `flatten_ends`. If the cursor never goes more than
    1,000 lines above the lowest that it has reached, memory doesn't grow with the lines left out. Any
    other log still gives the right lines, in about the memory that `flatten` takes.
+10. A bar that's drawn with repeats looks the same as one that's spelled out.
 
 ## Other rules
-- Tabs, moves down and sideways, and `ESC[J` are applied, though SPEC.md doesn't list them. Columns
-  count from 1 here.
+- Tabs, moves down and sideways, `ESC[J` and repeats are applied, though SPEC.md doesn't list them.
+  Columns count from 1 here.
 - The terminal is endlessly wide and tall. Nothing wraps, and a move up stops at the first line.
 - A newline also returns to the first column. A move up by `ESC[nA` or `ESC M` keeps its column, and
   one by `ESC[nF` doesn't.
@@ -38,6 +44,13 @@ None.
   cursor stays, and the erased lines remain as empty ones. Here too only the first parameter counts.
 - `ESC[1J`, `ESC[2J` and `ESC[3J` are discarded, so that a watcher that clears its screen can't wipe
   the log.
+- `ESC[nb` writes the character just before it n more times, as if the log had spelled them out. A
+  missing or zero n means 1, and only the first parameter counts.
+- A repeat is discarded unless it comes directly after a character that takes a column, which may be a
+  space or U+FFFD. So it does nothing after an accent, a discarded character or any control, including a
+  style or another repeat.
+- Repeats are only spelled out in a line that's kept, so rules 5, 7 and 9 hold for any n. They stop at
+  column 2^53, and a limit above 2^52 bytes counts as 2^52, so a line that reaches the stop is never kept.
 - A tab moves to the next multiple of 8 columns, and erases nothing.
 - A gap left by a tab, a move or an erasure becomes unstyled spaces, or nothing at a line's end.
   Spaces that a program wrote are kept.

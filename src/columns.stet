@@ -33,12 +33,18 @@ pub fn ColumnSet.add(edit self, columns: Columns) {
   @added.push(columns)
 }
 
-pub fn ColumnSet.has_any(self, columns: Columns) -> Bool {
-  for column in columns.start..min(columns.end, @is_member.size) {
-    if @is_member[column] { return true }
+// Returns the first stretch of `columns` that isn't in the set.
+pub fn ColumnSet.first_gap(self, columns: Columns) -> Columns? {
+  flags_end = min(columns.end, @is_member.size)
+  var start = columns.start
+  while start < flags_end and @is_member[start] { start += 1 }
+  if start >= columns.end { return none }
+
+  for end in start + 1..flags_end {
+    if @is_member[end] { return Columns { start, end } }
   }
 
-  false
+  Columns { ..columns, start }
 }
 
 pub fn ColumnSet.clear(edit self) {

@@ -79,10 +79,13 @@ fn Row.settle(edit self, edit covered: ColumnSet) {
   while @strokes.pop() is some(stroke) {
     columns = stroke.columns
     spared = spared.overlap(stroke.spared)
-    if shows(columns, spared, covered) {
-      visible.push(Stroke { ..stroke, spared: all_columns })
-    } else {
-      visible.append(stroke.visible_parts(spared, covered))
+    unerased = columns.overlap(spared)
+    if covered.first_gap(unerased) is some(gap) {
+      if gap == columns {
+        visible.push(Stroke { ..stroke, spared: all_columns })
+      } else {
+        visible.append(stroke.visible_parts(Columns { ..unerased, start: gap.start }, covered))
+      }
     }
 
     covered.add(columns)
@@ -98,20 +101,22 @@ fn Row.settle(edit self, edit covered: ColumnSet) {
   @strokes = visible
 }
 
-fn shows(columns: Columns, spared: Columns, covered: ColumnSet) -> Bool {
-  spared.contains(columns) and not covered.has_any(columns)
-}
-
-fn Stroke.visible_parts(self, spared: Columns, covered: ColumnSet) -> List<Stroke> {
+// Keeps the characters that are wholly `within` some columns, and not covered.
+fn Stroke.visible_parts(self, within: Columns, covered: ColumnSet) -> List<Stroke> {
   var parts = List<Stroke>(), column = @columns.start, is_showing = false
+  var gap = covered.first_gap(within) else return parts
   for char in @text.text.chars {
     columns = Columns { start: column, end: right_of(column, unicode.char_width(char)) }
     column = columns.end
 
     // A mark has no width, and goes the same way as the character before it.
     if columns.end > columns.start {
+      if columns.start >= gap.end {
+        gap = covered.first_gap(Columns { ..within, start: columns.start }) else break
+      }
+
       was_showing = is_showing
-      is_showing = shows(columns, spared, covered)
+      is_showing = gap.contains(columns)
       if is_showing and not was_showing {
         parts.push(Stroke { columns, text: Printable(), style: @style })
       }

@@ -1,5 +1,7 @@
 // Ranges and sets of a line's columns, which count from 0.
 
+import sorted { SortedMap }
+
 // The columns from `start` up to but not including `end`.
 pub data Columns { start: Size, end: Size }
 
@@ -20,21 +22,48 @@ pub fn Columns.overlap(self, other: Columns) -> Columns {
   Columns { start: max(@start, other.start), end: min(@end, other.end) }
 }
 
-// A set that's made to be reused. Clearing it costs only as much as filling it did, so one
-// character in the millionth column of every line doesn't cost a million steps a line.
-pub type ColumnSet { is_member: List<Bool> = [], added: List<Columns> = [] }
-  claim every columns in @added { columns.end <= @is_member.size }
+// A set that's made to be reused. Its two forms give the same answers. A flag for each column is up
+// to twice as fast for ordinary text, but ranges cost the same however wide or far right they are.
+pub type ColumnSet = flags(Flags) | ranges(Ranges)
 
-pub fn ColumnSet.new() -> ColumnSet { ColumnSet {} }
+pub fn ColumnSet.new() -> ColumnSet { :flags(Flags {}) }
+
+pub fn ColumnSet.of_ranges() -> ColumnSet { :ranges(Ranges {}) }
 
 pub fn ColumnSet.add(edit self, columns: Columns) {
+  match edit self {
+    :flags(flags) => flags.add(columns)
+    :ranges(ranges) => ranges.add(columns)
+  }
+}
+
+// Returns the first stretch of `columns` that isn't in the set.
+pub fn ColumnSet.first_gap(self, columns: Columns) -> Columns? {
+  match self {
+    :flags(flags) => flags.first_gap(columns)
+    :ranges(ranges) => ranges.first_gap(columns)
+  }
+}
+
+pub fn ColumnSet.clear(edit self) {
+  match edit self {
+    :flags(flags) => flags.clear()
+    :ranges(ranges) => ranges.by_end.clear()
+  }
+}
+
+// Clearing these costs only as much as setting them did, so one character in the millionth column
+// of every line doesn't cost a million steps a line.
+type Flags { is_member: List<Bool> = [], added: List<Columns> = [] }
+  claim every columns in @added { columns.end <= @is_member.size }
+
+fn Flags.add(edit self, columns: Columns) {
   @is_member.grow_to(columns.end, false)
   for column in columns.start..columns.end { @is_member[column] = true }
   @added.push(columns)
 }
 
-// Returns the first stretch of `columns` that isn't in the set.
-pub fn ColumnSet.first_gap(self, columns: Columns) -> Columns? {
+fn Flags.first_gap(self, columns: Columns) -> Columns? {
   flags_end = min(columns.end, @is_member.size)
   var start = columns.start
   while start < flags_end and @is_member[start] { start += 1 }
@@ -47,8 +76,38 @@ pub fn ColumnSet.first_gap(self, columns: Columns) -> Columns? {
   Columns { ..columns, start }
 }
 
-pub fn ColumnSet.clear(edit self) {
+fn Flags.clear(edit self) {
   while @added.pop() is some(columns) {
     for column in columns.start..columns.end { @is_member[column] = false }
   }
+}
+
+// No two of these overlap or touch.
+type Ranges { by_end: SortedMap<Int, Columns> = SortedMap() }
+
+fn Ranges.add(edit self, columns: Columns) {
+  var joined = columns
+  while @first_ending_from(joined.start) is some(next) and next.start <= joined.end {
+    if next.contains(joined) { return }
+
+    joined = Columns { start: min(joined.start, next.start), end: max(joined.end, next.end) }
+    _ = @by_end.remove(next.end)
+  }
+
+  _ = @by_end.put(joined.end, joined)
+}
+
+fn Ranges.first_gap(self, columns: Columns) -> Columns? {
+  var gap = columns, next = @first_ending_from(gap.start + 1)
+  if next is some(range) and range.start <= gap.start {
+    gap.start = range.end
+    next = @first_ending_from(gap.start + 1)
+  }
+
+  if next is some(range) { gap.end = min(gap.end, range.start) }
+  if gap.start < gap.end { gap } else { none }
+}
+
+fn Ranges.first_ending_from(self, end: Int) -> Columns? {
+  @by_end.iter().at_least(end).first()?.value
 }

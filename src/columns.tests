@@ -21,7 +21,7 @@ fn plain_gaps(added: [Columns], within: Columns) -> List<Columns> {
 }
 
 test "a set has just the columns that were added since it was cleared" (stretches: List<Stretch>) {
-  var set = ColumnSet()
+  var set = each(ColumnSet(), ColumnSet.of_ranges())
   set.add(Columns { start: 5, end: 30 })
   set.clear()
 
@@ -34,4 +34,15 @@ test "a set has just the columns that were added since it was cleared" (stretche
       expect set.first_gap(Columns { start: within.end, end: start }) is none
     }
   }
+}
+
+test "ranges can be of any width, and join when they touch" {
+  var set = ColumnSet.of_ranges()
+  set.add(Columns { start: 0, end: 1 << 40 })
+  set.add(Columns { start: 1 << 41, end: 1 << 55 })
+  between = Columns { start: 1 << 40, end: 1 << 41 }
+  expect set.first_gap(all_columns) == between
+
+  set.add(between)
+  expect set.first_gap(all_columns) == Columns { ..all_columns, start: 1 << 55 }
 }

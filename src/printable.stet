@@ -5,6 +5,9 @@ import unicode
 pub type Printable { pub readonly text: Text = "" }
   claim is_printable(@text)
 
+// A character that takes a column or two, so it isn't an accent or one that's discarded.
+pub type SpacingChar = Char where unicode.char_width(it) > 0 and not is_control(it)
+
 // Rules out the ASCII controls, and U+0080 to U+009F, which are 0xc2 and then a byte below 0xa0.
 // Some terminals take U+009B as `ESC [`.
 pub spec fn is_printable(bytes: [u8]) -> Bool {
@@ -26,6 +29,10 @@ pub fn Printable.of(bytes: [u8]) -> Printable {
 }
 
 pub fn Printable.spaces(count: Size) -> Printable { Printable { text: " ".repeat(count) } }
+
+pub fn Printable.repeated(self, count: Size) -> Printable {
+  Printable { text: @text.repeat(count) }
+}
 
 pub fn Printable.add(edit self, more: Printable) { @text.add(more.text) }
 

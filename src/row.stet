@@ -7,13 +7,16 @@
 import unicode
 import ./columns { ColumnSet, Columns, all_columns, right_of }
 import ./line { Line }
-import ./printable { Printable }
+import ./printable { Printable, SpacingChar }
 import ./style { Style, plain }
 
 type Stroke {
   columns: Columns,
   text: Printable,
   style: Style,
+  // If this isn't 0, the stroke is a run: its text is one character of this width, which stands for
+  // as many copies as fill the columns.
+  period: u8 = 0,
   // What was spared by the erasures between this stroke and the next. They apply to all the earlier
   // strokes too.
   spared: Columns = all_columns,
@@ -25,6 +28,9 @@ const stroke_bytes = 72
 // A row is settled whenever it has doubled, plus this many bytes. So redraws don't pile up in
 // memory, and the time that settling takes stays in proportion to what's written.
 const slack_bytes = 1024
+
+// Where repeats stop, so that no count can overflow a column or a line's size in bytes.
+pub const repeat_stop = 1 << 53
 
 pub type Row { strokes: List<Stroke> = [], bytes_until_settling: i128 = slack_bytes }
 
@@ -50,13 +56,42 @@ pub fn Row.write(
   end = right_of(column, text.width())
   if end == column { return end }
 
+  @push(Stroke { columns: Columns { start: column, end }, text, style }, edit covered)
+  end
+}
+
+// Writes copies of a character without spelling them out, and returns the column after them.
+pub fn Row.repeat(
+  edit self,
+  column: Size,
+  char: SpacingChar,
+  count: Size,
+  style: Style,
+  edit covered: ColumnSet,
+) -> Size {
+  width = unicode.char_width(char)
+  copy_count = min(count, (repeat_stop - column) / width)
+  if copy_count <= 0 { return column }
+
+  // From here on, any row can be written far beyond what the log's size would pay for in flags.
+  covered = ColumnSet.of_ranges()
+
+  text = Printable.of("{char}")
+  run = Columns { start: column, end: column + (copy_count - 1) * width }
+  if copy_count > 1 {
+    @push(Stroke { columns: run, text, style, period: u8(width) }, edit covered)
+  }
+
+  // The last copy is ordinary text, since an accent may join it.
+  @write(run.end, text, style, edit covered)
+}
+
+inline fn Row.push(edit self, take stroke: Stroke, edit covered: ColumnSet) {
   // Settling reorders the strokes, so it comes first: `add_marks` needs the newest to be last.
   if @bytes_until_settling < 0 { @settle(edit covered) }
-  @bytes_until_settling -= stroke_bytes + text.text.size
+  @bytes_until_settling -= stroke_bytes + stroke.text.text.size
   if @strokes.is_empty() { @strokes.reserve_exact(1) }  // Most rows never get a second.
-  @strokes.push(Stroke { columns: Columns { start: column, end }, text, style })
-
-  end
+  @strokes.push(stroke)
 }
 
 // An accent can be parted from its letter by a control, as when grep highlights just the letter.
@@ -103,6 +138,28 @@ fn Row.settle(edit self, edit covered: ColumnSet) {
 
 // Keeps the characters that are wholly `within` some columns, and not covered.
 fn Stroke.visible_parts(self, within: Columns, covered: ColumnSet) -> List<Stroke> {
+  if @period == 0 { @visible_text(within, covered) } else { @visible_runs(within, covered) }
+}
+
+fn Stroke.visible_runs(self, within: Columns, covered: ColumnSet) -> List<Stroke> {
+  require @period > 0
+
+  var parts = List<Stroke>(), rest = within
+  while covered.first_gap(rest) is some(gap) {
+    // Either edge of the gap may cut a wide character in half.
+    start = gap.start + (@columns.start - gap.start).floor_mod(@period)
+    end = gap.end - (gap.end - @columns.start).floor_mod(@period)
+    if start < end {
+      parts.push(Stroke { ..self, columns: Columns { start, end }, spared: all_columns })
+    }
+
+    rest.start = gap.end
+  }
+
+  parts
+}
+
+fn Stroke.visible_text(self, within: Columns, covered: ColumnSet) -> List<Stroke> {
   var parts = List<Stroke>(), column = @columns.start, is_showing = false
   var gap = covered.first_gap(within) else return parts
   for char in @text.text.chars {
@@ -136,8 +193,8 @@ pub fn Row.is_empty(edit self, edit covered: ColumnSet) -> Bool {
   @strokes.is_empty()
 }
 
-// A row that won't change again. Its gaps aren't filled yet, so a huge one costs nothing unless its
-// line is kept.
+// A row that won't change again. Its gaps and runs aren't filled in yet, so a huge one costs
+// nothing unless its line is kept.
 pub type FinishedRow {
   strokes: List<Stroke>,
   // What its line counts for against the caller's limit.
@@ -149,7 +206,13 @@ pub type FinishedRow {
 spec fn line_size(strokes: [Stroke]) -> Int {
   end_column(strokes)
     + 1
-    + strokes.sum(stroke => stroke.text.text.size - (stroke.columns.end - stroke.columns.start))
+    + strokes.sum(stroke => stroke.spelled_size() - (stroke.columns.end - stroke.columns.start))
+}
+
+spec fn Stroke.spelled_size(self) -> Int { @text.text.size * @copy_count() }
+
+fn Stroke.copy_count(self) -> Size {
+  if @period == 0 { 1 } else { max(@columns.end - @columns.start, 0) / @period }
 }
 
 spec fn end_column(strokes: [Stroke]) -> Int { strokes.last()?.columns.end else 0 }
@@ -161,7 +224,8 @@ pub fn Row.finish(take self, edit covered: ColumnSet) -> FinishedRow {
   for at, stroke in @strokes {
     invariant size == line_size(@strokes[..at]) and column == end_column(@strokes[..at])
 
-    size = Size.of(size + stroke.gap_after(column) + stroke.text.text.size)
+    text_size = i128(stroke.text.text.size) * stroke.copy_count()
+    size = Size.of(size + stroke.gap_after(column) + text_size)
       else panic("no log is long enough for a line of 2^56 bytes")
     column = stroke.columns.end
   }
@@ -187,7 +251,12 @@ pub fn FinishedRow.into_line(take self) -> Line {
 
     gap = stroke.gap_after(column)
     if gap > 0 { line.add(Printable.spaces(gap), plain) }
-    line.add(stroke.text, stroke.style)
+    if stroke.period == 0 {
+      line.add(stroke.text, stroke.style)
+    } else {
+      line.add(stroke.text.repeated(stroke.copy_count()), stroke.style)
+    }
+
     column = stroke.columns.end
   }
 

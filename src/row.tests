@@ -74,6 +74,40 @@ test "a row is measured without filling its gaps" {
   expect finished.into_line().spans.map(span => span.text) == ["   é{" ".repeat(996)}世 x"]
 }
 
+fn Row.put_copies(edit self, column: Size, char: SpacingChar, count: Size) -> Size {
+  var covered = ColumnSet()
+  @repeat(column, char, count, plain, edit covered)
+}
+
+test "a run of wide characters loses just those that are touched" {
+  var row = Row {}
+  expect row.put_copies(1, '世', 7) == 15
+  row.put(6, "xy")
+  row.erase_all_but(Columns { start: 2, end: 12 })
+  expect text_of(row) == "   世 xy 世"
+}
+
+test "an accent joins the last copy" {
+  var row = Row {}
+  end = row.put_copies(0, 'e', each(1, 3))
+  row.put(end, "\u{301}")
+  expect text_of(row) == "{"e".repeat(end)}\u{301}"
+}
+
+test "a run is measured without spelling it out" {
+  var row = Row {}, covered = ColumnSet.of_ranges()
+  _ = row.put_copies(0, '世', 1 << 40)
+  row.put(3, "x")
+  expect row.finish(edit covered).size == 3 << 40
+}
+
+test "repeats stop before a column or a size can overflow" {
+  var row = Row {}, covered = ColumnSet.of_ranges()
+  expect row.put_copies(0, '𝄞', 1 << 56) == 1 << 53
+  expect row.put_copies((1 << 53) + 5, 'x', 1 << 56) == (1 << 53) + 5
+  expect row.finish(edit covered).size == (1 << 55) + 1
+}
+
 test "redraws don't pile up" {
   var row = row_of([(0, "wait "), (6, "!")])
   for _ in 0..5000 {

@@ -9,6 +9,7 @@ import ./src/html
 import ./src/line { Line, Span }
 import ./src/page { line_marks, renders }
 import ./src/reader { ends_unstyled }
+import ./src/row { repeat_stop }
 import ./src/screen { Screen }
 import ./src/style { plain }
 import ./src/terminal
@@ -20,8 +21,9 @@ pub type Log { lines: List<Line>, line_count_before_cut: Size, omitted_line_coun
 // The lines that were asked for aren't all in the log, or their range is backward.
 pub data BadRange { line_count: Size }
 
-// Applies the colors, carriage returns, backspaces, tabs, moves up, down and sideways, and erasures
-// in a line or below the cursor in `captured`, which can be any bytes. Discards its other controls.
+// Applies the colors, repeats, carriage returns, backspaces, tabs, moves up, down and sideways, and
+// erasures in a line or below the cursor in `captured`, which can be any bytes. Discards its other
+// controls.
 //
 // The result's text takes at most `max_bytes`, counting one byte for each line's end. If there's
 // more, it has the first lines that fit, so check `omitted_line_count` and tell your reader.
@@ -65,8 +67,9 @@ fn keep_ends(captured: [u8], max_bytes: Size, share: Size, reach: u16) -> Log {
   Log { lines, line_count_before_cut, omitted_line_count }
 }
 
-// No text is too large for a Size, so a higher limit is the same as none.
-fn as_limit(bytes: u64) -> Size { Size(min(bytes, 1 << 56)) }
+// No machine can hold this much text. A line whose repeats were stopped is longer still, so it's
+// left out whatever the limit.
+fn as_limit(bytes: u64) -> Size { Size(min(bytes, repeat_stop / 2)) }
 
 export fn Log.line_count(self) -> Size { @lines.size }
 

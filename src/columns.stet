@@ -9,7 +9,7 @@ pub const all_columns = Columns { start: 0, end: 1 << 56 }
 pub const no_columns = Columns { start: 0, end: 0 }
 
 // Returns the column that's `distance` to the right. Past column 1,000, a byte of a log moves the
-// cursor right by at most 8.
+// cursor right by at most 8, except in a repeat, and those stop at column 2^53.
 pub fn right_of(column: Size, distance: Size) -> Size {
   Size.of(column + distance) else panic("no log is long enough to reach column 2^56")
 }

@@ -4,12 +4,13 @@
 // belong ends the sequence and is read afresh, so a program that's killed partway through one
 // doesn't take the next lines of the log with it.
 
-import ./printable { Printable }
+import ./printable { Printable, SpacingChar }
 
 pub type Erasure = to_end | through_cursor | whole_line
 
 pub type Command =
   | print(Printable)
+  | repeat(SpacingChar, Size)
   | set_style([u8])
   | newline
   | carriage_return
@@ -51,9 +52,9 @@ spec fn is_closed_string(input: [u8], size: Int) -> Bool {
     }
 }
 
-// Returns the first command in `input`, and the number of bytes that it takes up. It's inline for
-// the same reason as `Screen.run`.
-pub inline fn first_command(input: [u8]) -> (Command, Int) {
+// Returns the first command in `input`, and the number of bytes that it takes up. `previous` is the
+// bytes of the command before, if any. It's inline for the same reason as `Screen.run`.
+pub inline fn first_command(input: [u8], previous: [u8] = "") -> (Command, Int) {
   require input.size > 0
   claim 1 <= result.1 <= input.size
 
@@ -72,17 +73,17 @@ pub inline fn first_command(input: [u8]) -> (Command, Int) {
     '\r' => (:carriage_return, 1)
     0x08 => (:backspace, 1)
     '\t' => (:tab, 1)
-    0x1b => escape_sequence(input)
+    0x1b => escape_sequence(input, previous)
     else => (:discard, 1)
   }
 }
 
-fn escape_sequence(input: [u8]) -> (Command, Int) {
+fn escape_sequence(input: [u8], previous: [u8]) -> (Command, Int) {
   require input.size > 0
   claim 1 <= result.1 <= input.size
 
   match input.get(1) {
-    some('[') => control_sequence(input)
+    some('[') => control_sequence(input, previous)
     some(']' | 'P' | 'X' | '^' | '_') => (:discard, control_string_size(input))
     some('M') => (:up(1), 2)
     else => {
@@ -93,7 +94,7 @@ fn escape_sequence(input: [u8]) -> (Command, Int) {
 }
 
 // Reads `ESC [`, its parameters, and the final byte that says what to do.
-fn control_sequence(input: [u8]) -> (Command, Int) {
+fn control_sequence(input: [u8], previous: [u8]) -> (Command, Int) {
   require input.size >= 2
   claim 2 <= result.1 <= input.size
 
@@ -102,10 +103,10 @@ fn control_sequence(input: [u8]) -> (Command, Int) {
 
   // Any other byte makes it a different control, as `ESC[>4;2m` is a keyboard setting.
   if input.skip(2, numeric_parameters) != end { return (:discard, end + 1) }
-  (control_function(input[end], input[2..end]), end + 1)
+  (control_function(input[end], input[2..end], previous), end + 1)
 }
 
-fn control_function(final: u8, parameters: [u8]) -> Command {
+fn control_function(final: u8, parameters: [u8], previous: [u8]) -> Command {
   if final == 'm' { return :set_style(parameters) }
 
   count = number(parameters.cut(';').0) else return :discard
@@ -122,8 +123,18 @@ fn control_function(final: u8, parameters: [u8]) -> Command {
     ('K', 2) => :erase(:whole_line)
     // The other forms would let a watcher that clears its screen wipe the log.
     ('J', 0) => :erase_below
+    ('b', _) if char_to_repeat(previous) is some(char) => :repeat(char, max(count, 1))
     else => :discard
   }
+}
+
+// Returns the very last character of a command's bytes, if they're text and it takes a column.
+fn char_to_repeat(previous: [u8]) -> SpacingChar? {
+  if controls.has(try previous.first()) { return none }
+
+  text = previous.utf8_lossy()
+  var rest = text[..]
+  SpacingChar.of(try rest.next_back())
 }
 
 // Reads one parameter. An empty one means 0, and a huge one means more than any log has lines.

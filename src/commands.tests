@@ -77,20 +77,22 @@ test "of all the one-byte controls, just four are applied" {
   }
 }
 
-test "of all the control sequences, just ten are applied" {
+test "of all the control sequences, just eleven are applied" {
   parameters = each("", "0", "1", "2", "3", "1;1")
+  previous = each("", "x")
   for final in 0x40..=0x7e {
     letter = Char(u8(final))
     sequence = "\u{1b}[{parameters}{letter}"
     is_applied = match letter {
       'm' | 'A'..='G' => true
+      'b' => previous == "x"
       'J' => parameters is "" | "0"
       'K' => parameters != "3"
       else => false
     }
 
     input = "{sequence}after"
-    (command, size) = first_command(input)
+    (command, size) = first_command(input, previous)
     expect size == sequence.size and (command is not :discard) == is_applied
   }
 }

@@ -4,14 +4,14 @@ import ./columns { ColumnSet, Columns, all_columns, no_columns, right_of }
 import ./commands { Command, Erasure, first_command }
 import ./ends { Ends }
 import ./line { Line }
-import ./printable { Printable }
+import ./printable { Printable, SpacingChar }
 import ./row { Row }
 import ./style { Style, plain }
 
 const tab_width = 8
 
 // Column 1,000, where a move right stops, so that one damaged number can't fill the caller's limit
-// with spaces. Text and tabs carry on past it.
+// with spaces. Text, repeats and tabs carry on past it.
 const right_stop = 999
 
 pub type Screen {
@@ -35,11 +35,11 @@ pub type Screen {
 
 // Returns the screen as it is once all of the output has been sent to it.
 pub fn Screen.after(output: [u8]) -> Screen {
-  var screen = Screen {}, at = 0
+  var screen = Screen {}, previous_at = 0, at = 0
   while at < output.size {
-    (command, size) = first_command(output[at..])
+    (command, size) = first_command(output[at..], output[previous_at..at])
     screen.run(command)
-    at += size
+    (previous_at, at) = (at, at + size)
   }
 
   screen
@@ -50,13 +50,13 @@ pub fn Screen.after(output: [u8]) -> Screen {
 pub fn Screen.after_scrolling(output: [u8], reach: u16, edit ends: Ends) -> Screen? {
   // Scrolling visits every row, so it waits until it can take a fifth of them.
   last_row = Int(reach) + reach / 4
-  var screen = Screen {}, at = 0, has_scrolled = false
+  var screen = Screen {}, previous_at = 0, at = 0, has_scrolled = false
   while at < output.size {
-    (command, size) = first_command(output[at..])
+    (command, size) = first_command(output[at..], output[previous_at..at])
     if has_scrolled and screen.passes_top(command) { return none }
 
     screen.run(command)
-    at += size
+    (previous_at, at) = (at, at + size)
     if screen.row > last_row {
       screen.scroll(screen.row - reach, edit ends)
       has_scrolled = true
@@ -120,6 +120,7 @@ inline fn Screen.run(edit self, take command: Command) {
 
   match take command {
     :print(text) => @print(text)
+    :repeat(char, count) => @repeat(char, count)
     :set_style(parameters) => @style.apply(parameters)
     :newline => {
       // Output from a pipe has no carriage returns, so a newline does that job too.
@@ -148,6 +149,12 @@ inline fn Screen.run(edit self, take command: Command) {
 fn Screen.print(edit self, take text: Printable) {
   was_new = @rows[@row].is_new()
   @column = @rows[@row].write(@column, text, @style, edit @covered)
+  if @row < @listed_count and was_new and not @rows[@row].is_new() { @written.push(@row, is_below) }
+}
+
+fn Screen.repeat(edit self, char: SpacingChar, count: Size) {
+  was_new = @rows[@row].is_new()
+  @column = @rows[@row].repeat(@column, char, count, @style, edit @covered)
   if @row < @listed_count and was_new and not @rows[@row].is_new() { @written.push(@row, is_below) }
 }
 

@@ -229,6 +229,7 @@ table Fragment    | text: Str {
   title           | "\u{1b}]"
   red             | "\u{1b}[31m"
   bold            | "\u{1b}[1m"
+  repeat          | "\u{1b}[3b"
   one             | "1"
   semicolon       | ";"
   style           | "m"

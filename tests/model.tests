@@ -17,7 +17,7 @@ table Glyph | text: Str | width: Int {
 
 type Few = Int where 1 <= it <= 3
 
-// Ways to write how far a move goes.
+// Ways to write how far a move goes, or how many repeats there are.
 table Count | parameters: Str        | n: Int {
   missing   | ""                     | 1
   zero      | "0"                    | 1
@@ -31,6 +31,9 @@ table Count | parameters: Str        | n: Int {
   past_stop | "1001"                 | 1001
   huge      | "99999999999999999999" | 1 << 60
 }
+
+// The model can't spell out a huge repeat, so tests/repeats.tests has those.
+type RepeatCount = Count where it is not :huge
 
 table Effect | on: Int | off: Int {
   bold       | 1       | 22
@@ -67,6 +70,7 @@ table Ink | foreground: Str | background: Str | color: Color {
 
 type Step =
   | write(Glyph)
+  | repeat(RepeatCount)
   | foreground(Ink)
   | background(Ink)
   | turn_on(Effect)
@@ -92,6 +96,7 @@ type Step =
 fn Step.bytes(self) -> Text {
   match self {
     :write(glyph) => glyph.text
+    :repeat(count) => "\u{1b}[{count.parameters}b"
     :foreground(ink) => "\u{1b}[{ink.foreground}m"
     :background(ink) => "\u{1b}[{ink.background}m"
     :turn_on(effect) => "\u{1b}[{effect.on}m"
@@ -173,12 +178,18 @@ fn walk(from: Int, to: Int) -> Int {
 fn model_lines(steps: [Step]) -> List<List<Look>> {
   var grid = List.filled(steps.size + 1, GridRow {}), y = 0, x = 0, style = Style {}
   var lowest = 0
-  for step in steps {
+  for index, step in steps {
     lowest = max(lowest, y)
     match step {
       :write(glyph) => {
         grid[y].write(x, glyph, style)
         x += glyph.width
+      }
+      :repeat(count) => if steps.get(index - 1) is some(:write(glyph)) and glyph.width > 0 {
+        for _ in 0..count.n {
+          grid[y].write(x, glyph, style)
+          x += glyph.width
+        }
       }
       :foreground(ink) => style.foreground = ink.color
       :background(ink) => style.background = ink.color
@@ -355,4 +366,17 @@ test "many redrawn lines give the model's beginning and end" (seed: u32) {
   for _ in 0..8 {
     expect_ends_agree(steps, u16(rng.below(150)), u16(rng.below(80)))
   }
+}
+
+test "redraws with repeats give the model's lines, and its beginning and end" (seed: u32) {
+  var rng = random.new(seed), steps = List<Step>()
+  longest = [3, 12, 1001][rng.below(3)]
+  counts = Count.all.filter(count => count.n <= longest)
+  for _ in 0..300 {
+    count = RepeatCount(counts[rng.below(counts.size)])
+    steps.push(if rng.below(4) == 0 { :repeat(count) } else { roaming_step(edit rng) })
+  }
+
+  for end in 50..=steps.size by 50 { expect_agreement(steps[..end], u16.max_value()) }
+  expect_ends_agree(steps, u16(rng.below(3000)), u16(rng.below(1500)))
 }

@@ -90,3 +90,34 @@ test "a huge repeat moves the cursor by exactly its count" {
   expect flat("x{csi}{count}b{csi}{count - 2}D{csi}K") == "xxx\n"
   expect flat("a\nx{csi}{count}b{csi}2K{csi}Ay{csi}{count - 1}D{csi}Kz") == "a  z\n"
 }
+
+table Symbol | text: Str {
+  hash       | "#"
+  space      | " "
+  block      | "█"
+  wide       | "世"
+}
+
+table Sequel           | text: Str {
+  nothing              | ""
+  accent               | "\u{301}"
+  red                  | "\u{1b}[31m"
+  erase_to_end         | "\u{8}\u{1b}[K"
+  erase_through_cursor | "\u{1b}[4D\u{1b}[1K"
+}
+
+data Segment { column: u8, symbol: Symbol, length: u8, sequel: Sequel }
+
+test "a bar that's drawn with repeats looks the same as one that's spelled out" (
+  segments: List<Segment>,
+) {
+  var repeated = "", spelled = ""
+  for segment in segments {
+    start = "{csi}{segment.column % 64}G{segment.symbol.text}"
+    count = segment.length % 32 + 1
+    repeated.add("{start}{csi}{count}b{segment.sequel.text}")
+    spelled.add("{start}{segment.symbol.text.repeat(count)}{segment.sequel.text}")
+  }
+
+  expect flat(repeated) == flat(spelled)
+}

@@ -80,6 +80,16 @@ static void test_cursor_that_stays_within_reach(void) {
   expect_line(0, 0, "z\n");
 }
 
+static void test_repeats_that_are_left_out(void) {
+  size = 0;
+  add("start\n", 1);
+  add("=\033[59999b\n=\033[999999999999b\n", million / 2);
+  add("!\033[2b\n", 1);
+  keep("long repeats", 65536, 1024, 2 * million);
+  expect_counts(1, million, 1);
+  expect_line(1, million + 1, "!!!\n");
+}
+
 // These have the budget that test_memory.c gives `flatten`.
 static void test_cursor_that_goes_further(void) {
   size = 0;
@@ -139,6 +149,7 @@ int main(void) {
   test_runaway_job("y\n");
   test_runaway_job("bar\n\033[A\033[Jy\n");
   test_cursor_that_stays_within_reach();
+  test_repeats_that_are_left_out();
   test_cursor_that_goes_further();
   test_budgets();
 

@@ -142,6 +142,33 @@ int main(void) {
   add("x", 1);
   expect(64 * million + 2, 1, 0, 64 * million + 2);
 
+  // A million huge repeats on one line, which is cut short, and then one on each of a million lines.
+  add("世\033[999999999999b\r", million);
+  add("\033[6G\033[K", 1);
+  expect(UINT64_MAX, 1, 0, 7);
+  add("x\033[99999999999999999999b\n", million);
+  expect_ends(UINT64_MAX, 0, million, 0);
+  expect(UINT64_MAX, 0, million, 0);
+
+  // A million lines of repeats, each of which would be kept if the log ended there.
+  add("x\033[999998b\n", million);
+  expect_ends(4 * million, 4, million - 4, 4 * million);
+  expect(4 * million, 4, million - 4, 4 * million);
+
+  // A repeat that's cut into a million pieces, in a scattered order. Repeats on the next line carry the
+  // cursor to each.
+  add("x\033[2000000b\n", 1);
+  for (int64_t piece = 0; piece < million; piece++) {
+    char step[48];
+    snprintf(step, sizeof step, "z\033[%db\033[2K\033[Ay\n", (int)(piece * 618033 % million) * 2 + 1);
+    add(step, 1);
+  }
+  expect(UINT64_MAX, 1, 0, 2 * million + 2);
+
+  // A repeat that fills the limit exactly.
+  add("x\033[63999999b", 1);
+  expect(64 * million + 1, 1, 0, 64 * million + 1);
+
   // A letter with a million accents, and a sequence with a million parameters.
   add("e", 1);
   add("\033[m\u0301", million);

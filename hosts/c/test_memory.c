@@ -25,6 +25,8 @@ static const Kind kinds[] = {
     {"two bars that are erased from the top", "a 50%\nb 50%\n\033[2A\033[J", 0},
     {"two bars that erase below themselves", "\033[2Ka 50%\nb 50%\033[J\033[F", 0},
     {"a stray accent above an erasure", "\u0301\n\033[J\033[F", 0},
+    {"a bar that's drawn with repeats", "\r[.\033[39b]\033[2G#\033[11b", 0},
+    {"huge repeats that are erased", "x\033[999999999999by\r\033[K", 0},
     {"a spinner", "|\b/\b", 0},
     {"two spinners", "|\n/\n\033[2A", 0},
     {"a redrawn letter with many accents", "e\033[m" TEN(TEN("\u0301")) "\r", 0},
@@ -87,6 +89,10 @@ int main(void) {
   add("\t", 100 * 1000);
   add("\033[Ax\b", 100 * 1000);
   all_fit &= fits("climbing", 2 * million, 22 * million);
+
+  // This asks for a terabyte of repeats, and for as wide a gap on the line above.
+  add("ok\n\nx\033[999999999999b\033[Ay", 1);
+  all_fit &= fits("a huge repeat", 2 * million, fixed_bytes);
 
   return all_fit ? 0 : 1;
 }

@@ -132,9 +132,13 @@ fn control_function(final: u8, parameters: [u8], previous: [u8]) -> Command {
 fn char_to_repeat(previous: [u8]) -> SpacingChar? {
   if controls.has(try previous.first()) { return none }
 
-  text = previous.utf8_lossy()
-  var rest = text[..]
-  SpacingChar.of(try rest.next_back())
+  for at in max(previous.size - 4, 0)..previous.size {
+    if previous.decode_char(at) is some((char, size)) and at + size == previous.size {
+      return SpacingChar.of(char)
+    }
+  }
+
+  SpacingChar.of('\u{fffd}')
 }
 
 // Reads one parameter. An empty one means 0, and a huge one means more than any log has lines.

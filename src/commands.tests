@@ -125,3 +125,11 @@ test "a string that's cut off isn't closed by a later line's bell or link" {
   later = each("beep\u{7}", "\u{1b}]8;;http://example.com\u{1b}\\")
   expect first_command("{start}\nerror\n{later}") == (:discard, start.size)
 }
+
+test "a repeat takes the character that damaged text ends with" {
+  bytes: [u8; 7] = ['a', 0x90, 0xb8, 0xc3, 0xe4, 0xf0, 0xff]
+  for number in 0..7.pow(5) {
+    previous = List.filled_by(5, at => bytes[number / 7.pow(at) % 7])
+    expect char_to_repeat(previous) == previous.utf8_lossy().char_list().last()
+  }
+}

@@ -39,8 +39,9 @@ pub fn Row.new() -> Row { Row {} }
 // Whether nothing was written on the row. One that's been erased can be empty without being new.
 pub fn Row.is_new(self) -> Bool { @strokes.is_empty() }
 
-// Writes text at a column, and returns the column after it.
-pub fn Row.write(
+// Writes text at a column, and returns the column after it. It's inline for the same reason as
+// `Screen.run`.
+pub inline fn Row.write(
   edit self,
   column: Size,
   take text: Printable,
@@ -110,6 +111,13 @@ pub fn Row.erase_all_but(edit self, spared: Columns) {
 
 // Drops all that no longer shows. That leaves strokes that don't overlap, from left to right.
 fn Row.settle(edit self, edit covered: ColumnSet) {
+  // Until the cursor first went back, no stroke covered an earlier one.
+  var in_order_count = 0, reached = 0
+  for stroke in @strokes {
+    if stroke.columns.start < reached { break }
+    (in_order_count, reached) = (in_order_count + 1, stroke.columns.end)
+  }
+
   var visible = List<Stroke>(), spared = all_columns
   while @strokes.pop() is some(stroke) {
     columns = stroke.columns
@@ -123,7 +131,7 @@ fn Row.settle(edit self, edit covered: ColumnSet) {
       }
     }
 
-    covered.add(columns)
+    if @strokes.size >= in_order_count { covered.add(columns) }
   }
 
   covered.clear()
@@ -215,6 +223,10 @@ fn Stroke.copy_count(self) -> Size {
   if @period == 0 { 1 } else { max(@columns.end - @columns.start, 0) / @period }
 }
 
+fn Stroke.spelled_out(take self) -> Printable {
+  if @period == 0 { take @text } else { @text.repeated(@copy_count()) }
+}
+
 spec fn end_column(strokes: [Stroke]) -> Int { strokes.last()?.columns.end else 0 }
 
 pub fn Row.finish(take self, edit covered: ColumnSet) -> FinishedRow {
@@ -251,13 +263,9 @@ pub fn FinishedRow.into_line(take self) -> Line {
 
     gap = stroke.gap_after(column)
     if gap > 0 { line.add(Printable.spaces(gap), plain) }
-    if stroke.period == 0 {
-      line.add(stroke.text, stroke.style)
-    } else {
-      line.add(stroke.text.repeated(stroke.copy_count()), stroke.style)
-    }
-
     column = stroke.columns.end
+    style = stroke.style
+    line.add(stroke.spelled_out(), style)
   }
 
   line

@@ -39,6 +39,8 @@ pub fn ColumnSet.add(edit self, columns: Columns) {
 
 // Returns the first stretch of `columns` that isn't in the set.
 pub fn ColumnSet.first_gap(self, columns: Columns) -> Columns? {
+  claim if result is some(gap) { columns.start <= gap.start < gap.end <= columns.end }
+
   match self {
     :flags(flags) => flags.first_gap(columns)
     :ranges(ranges) => ranges.first_gap(columns)
@@ -48,7 +50,7 @@ pub fn ColumnSet.first_gap(self, columns: Columns) -> Columns? {
 pub fn ColumnSet.clear(edit self) {
   match edit self {
     :flags(flags) => flags.clear()
-    :ranges(ranges) => ranges.by_end.clear()
+    :ranges(ranges) => ranges.start_by_end.clear()
   }
 }
 
@@ -83,18 +85,21 @@ fn Flags.clear(edit self) {
 }
 
 // No two of these overlap or touch.
-type Ranges { by_end: SortedMap<Int, Columns> = SortedMap() }
+type Ranges { start_by_end: SortedMap<Size, Size> = SortedMap() }
+  claim @start_by_end.is_valid()
 
 fn Ranges.add(edit self, columns: Columns) {
   var joined = columns
   while @first_ending_from(joined.start) is some(next) and next.start <= joined.end {
+    decreases @start_by_end.size
+
     if next.contains(joined) { return }
 
     joined = Columns { start: min(joined.start, next.start), end: max(joined.end, next.end) }
-    _ = @by_end.remove(next.end)
+    _ = @start_by_end.remove(next.end)
   }
 
-  _ = @by_end.put(joined.end, joined)
+  _ = @start_by_end.put(joined.end, joined.start)
 }
 
 fn Ranges.first_gap(self, columns: Columns) -> Columns? {
@@ -109,5 +114,6 @@ fn Ranges.first_gap(self, columns: Columns) -> Columns? {
 }
 
 fn Ranges.first_ending_from(self, end: Int) -> Columns? {
-  @by_end.iter().at_least(end).first()?.value
+  entry = try @start_by_end.iter().at_least(try Size.of(end)).first()
+  Columns { start: entry.value, end: entry.key }
 }

@@ -39,9 +39,8 @@ pub fn Row.new() -> Row { Row {} }
 // Whether nothing was written on the row. One that's been erased can be empty without being new.
 pub fn Row.is_new(self) -> Bool { @strokes.is_empty() }
 
-// Writes text at a column, and returns the column after it. It's inline for the same reason as
-// `Screen.run`.
-pub inline fn Row.write(
+// Writes text at a column, and returns the column after it.
+pub fn Row.write(
   edit self,
   column: Size,
   take text: Printable,
@@ -74,19 +73,22 @@ pub fn Row.repeat(
   copy_count = min(count, (repeat_stop - column) / width)
   if copy_count <= 0 { return column }
 
-  // From here on, any row can be written far beyond what the log's size would pay for in flags.
+  // The cursor may now be too far right for flags, and it can take that column to any other row.
   covered = ColumnSet.of_ranges()
 
   text = Printable.of("{char}")
-  run = Columns { start: column, end: column + (copy_count - 1) * width }
+  end = column + copy_count * width
+  run = Columns { start: column, end: end - width }
   if copy_count > 1 {
     @push(Stroke { columns: run, text, style, period: u8(width) }, edit covered)
   }
 
   // The last copy is ordinary text, since an accent may join it.
-  @write(run.end, text, style, edit covered)
+  @push(Stroke { columns: Columns { start: run.end, end }, text, style }, edit covered)
+  end
 }
 
+// It's inline for the same reason as `Screen.run`.
 inline fn Row.push(edit self, take stroke: Stroke, edit covered: ColumnSet) {
   // Settling reorders the strokes, so it comes first: `add_marks` needs the newest to be last.
   if @bytes_until_settling < 0 { @settle(edit covered) }
@@ -154,6 +156,8 @@ fn Stroke.visible_runs(self, within: Columns, covered: ColumnSet) -> List<Stroke
 
   var parts = List<Stroke>(), rest = within
   while covered.first_gap(rest) is some(gap) {
+    decreases rest.end - rest.start
+
     // Either edge of the gap may cut a wide character in half.
     start = gap.start + (@columns.start - gap.start).floor_mod(@period)
     end = gap.end - (gap.end - @columns.start).floor_mod(@period)

@@ -1,5 +1,6 @@
 // A terminal that's endlessly wide and tall, so nothing wraps, and the cursor can reach any line.
 
+import unicode
 import ./columns { ColumnSet, Columns, all_columns, no_columns, right_of }
 import ./commands { Command, Erasure, first_command }
 import ./ends { Ends }
@@ -116,6 +117,14 @@ inline fn Screen.run(edit self, take command: Command) {
 
   claim if command is :erase(_) | :erase_below {
     @row == old @row and @column == old @column and @style == old @style
+  }
+
+  // A repeat moves the cursor as far as its text would, but no count takes it past column 2^53.
+  claim if command is :repeat(char, count) {
+    end = old @column + count * unicode.char_width(char)
+    @row == old @row
+      and @style == old @style
+      and if end <= 1 << 53 { @column == end } else { @column <= max(old @column, 1 << 53) }
   }
 
   match take command {

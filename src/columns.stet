@@ -22,8 +22,8 @@ pub fn Columns.overlap(self, other: Columns) -> Columns {
   Columns { start: max(@start, other.start), end: min(@end, other.end) }
 }
 
-// A set that's made to be reused. Its two forms give the same answers. A flag for each column is up
-// to twice as fast for ordinary text, but ranges cost the same however wide or far right they are.
+// A set that's made to be reused. Its two forms give the same answers. A flag a column is faster
+// for ordinary text with gaps, but ranges cost the same however wide or far right they are.
 pub type ColumnSet = flags(Flags) | ranges(Ranges)
 
 pub fn ColumnSet.new() -> ColumnSet { :flags(Flags {}) }

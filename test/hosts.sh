@@ -49,6 +49,14 @@ for byte in '\n' '"'; do
   fi
 done
 
+# So is a repeat that fits in the limit on the text, but not in the heap.
+status=0
+got=$(printf '世\033[80000000b' | dist/capped text 2>&1) || status=$?
+if [ "$status" != 4 ] || [ "$got" != "excerpt: the library stopped (Memory), with a cap of 64000000 bytes" ]; then
+  echo "excerpt of 240 MB of repeats: exited with $status" >&2
+  exit 1
+fi
+
 # A line that's over the limit is left out with the one after it, and the sample caller says so.
 status=0
 got=$({ echo ok; head -c 34000000 /dev/zero | tr '\0' '\t'; printf 'x\nend\n'; } | dist/excerpt text 2>&1) || status=$?

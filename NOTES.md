@@ -1,12 +1,7 @@
 # Notes
 
 ## Open questions
-- Should a repeat's n have a limit? The ticket gives none, so one damaged number in `ESC[nb` can make a
-  line that's too long to keep, and `flatten` then leaves out the lines after it too. `flatten_ends`
-  still shows those.
-- Is it all right that repeats stop at column 2^53? No count of columns can follow every n, and rule 6
-  forbids a crash. It only changes the result if the log then moves left by more than 2^52 columns, or
-  erases in part what it wrote out there.
+None.
 
 ## Rules that must always hold
 1. I see what the terminal showed in the end, with each progress bar in its last state, if the log
@@ -45,7 +40,7 @@
 - `ESC[1J`, `ESC[2J` and `ESC[3J` are discarded, so that a watcher that clears its screen can't wipe
   the log.
 - `ESC[nb` writes the character just before it n more times, as if the log had spelled them out. A
-  missing or zero n means 1, and only the first parameter counts.
+  missing or zero n means 1, n has no cap, and only the first parameter counts.
 - A repeat is discarded unless it comes directly after a character that takes a column, which may be a
   space or U+FFFD. So it does nothing after an accent, a discarded character or any control, including a
   style or another repeat.

@@ -1,20 +1,11 @@
 // The control that repeats a character.
 
-import /flatlog { Log, flatten, flatten_ends }
+import /flatlog { flatten, flatten_ends }
+import ./helpers { flat, text_of }
 
 const csi = "\u{1b}["
 const no_limit = u64.max_value()
 const huge = "99999999999999999999999"
-
-fn text_of(log: Log) -> Text { log.terminal_text(0, log.line_count()) }
-
-// Flattens a log both ways, and returns it as it's written for a terminal.
-fn flat(captured: [u8]) -> Text {
-  log = flatten(captured, 1 << 20)
-  text = text_of(log)
-  expect log.omitted_line_count() == 0 and text_of(flatten_ends(captured, 1 << 20, 0)) == text
-  text
-}
 
 test "a curses bar ends as the terminal showed it" {
   captured = "tests [.{csi}39b] 0/40{csi}8G#{csi}11b{csi}50G12/40{csi}20G#{csi}17b{csi}50G30/40\r\n"

@@ -39,12 +39,40 @@ const string_enders = ascii_set("\u{18}\u{1a}\u{1b}")
 const string_enders_and_bell = ascii_set("\u{18}\u{1a}\u{1b}\u{7}")
 const newline_and_bell = ascii_set("\n\u{7}")
 
+// Whether the first `size` bytes are a control that needs nothing more. A string that `ESC \`
+// closes counts as two, of which this is the second.
+spec fn is_whole_control(input: [u8], size: Int) -> Bool {
+  if not 1 <= size <= input.size { return false }
+  if input[0] != 0x1b { return size == 1 and input[0] < ' ' }
+  if size == 1 { return false }
+
+  last = size - 1
+  match input[1] {
+    '[' => size > 2 and input[last] is '@'..='~' and every at in 2..last { input[at] is ' '..='?' }
+    ']' if palette_size(input) is some(whole) => size == whole
+    ']' => input[last] == 0x07 and every at in 2..last { input[at] >= ' ' }
+    'P' | 'X' | '^' | '_' => false
+    else => input[last] is '0'..='~' and every at in 1..last { input[at] is ' '..='/' }
+  }
+}
+
+// The size of the Linux console's palette control, if that's what follows the first byte.
+spec fn palette_size(input: [u8]) -> Int? {
+  match input {
+    [_, ']', 'R', ..] => 3
+    [_, ']', 'P', ..]
+      if every at in 3..10 { input.get(at) is some('0'..='9' | 'a'..='f' | 'A'..='F') } => 10
+    else => none
+  }
+}
+
 // Whether the first `size` bytes are a control string, and `ESC \` comes next. An escape, a CAN or
 // a SUB would have ended it sooner, and so would a bell if it began with `ESC ]`.
 spec fn is_closed_string(input: [u8], size: Int) -> Bool {
   2 <= size <= input.size - 2
     and input[0] == 0x1b
     and input[1] is ']' | 'P' | 'X' | '^' | '_'
+    and palette_size(input) is none
     and input[size] == 0x1b
     and input[size + 1] == '\\'
     and every at in 2..size {
@@ -57,6 +85,11 @@ spec fn is_closed_string(input: [u8], size: Int) -> Bool {
 pub inline fn first_command(input: [u8], previous: [u8] = "") -> (Command, Int) {
   require input.size > 0
   claim 1 <= result.1 <= input.size
+
+  // A complete control never takes the text after it, and leaves none of itself behind.
+  claim every size in 0..=input.size {
+    if is_whole_control(input, size) { result.1 == size }
+  }
 
   // Nothing in a closed control string reaches the log, and no other sequence hides a line's end.
   claim every size in 0..input.size {

@@ -22,6 +22,7 @@ None.
    1,000 lines above the lowest that it has reached, memory doesn't grow with the lines left out. Any
    other log still gives the right lines, in about the memory that `flatten` takes.
 10. A bar that's drawn with repeats looks the same as one that's spelled out.
+11. Discarding a complete control never takes the text after it.
 
 ## Other rules
 - Tabs, moves down and sideways, `ESC[J` and repeats are applied, though SPEC.md doesn't list them.
@@ -75,5 +76,7 @@ None.
   sequence cuts it off, so a NUL inside `ESC[31m` leaves the rest as text.
 - A control string, such as a title or a picture, can span lines only if `ESC \` closes it. Any other
   ends at a bell, or is taken to be cut off at the end of its line.
+- `ESC]R` is a whole control, and so is `ESC]P` with seven hexadecimal digits in either case. Just that
+  much is discarded, whatever follows. Without seven such digits, `ESC]P` begins a control string.
 - Every line of an excerpt ends with a newline. Terminal text assumes that styling is off before it,
   so unstyled lines have no escapes at all.

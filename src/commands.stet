@@ -35,6 +35,7 @@ const controls = ascii_set_where(byte => byte < ' ')
 const intermediates = ascii_set_where(byte => byte is 0x20..=0x2f)
 const parameters_and_intermediates = ascii_set_where(byte => byte is 0x20..=0x3f)
 const numeric_parameters = ascii_set("0123456789;:")
+const hex_digits = ascii_set("0123456789abcdefABCDEF")
 const string_enders = ascii_set("\u{18}\u{1a}\u{1b}")
 const string_enders_and_bell = ascii_set("\u{18}\u{1a}\u{1b}\u{7}")
 const newline_and_bell = ascii_set("\n\u{7}")
@@ -117,6 +118,9 @@ fn escape_sequence(input: [u8], previous: [u8]) -> (Command, Int) {
 
   match input.get(1) {
     some('[') => control_sequence(input, previous)
+    // The Linux console's palette controls begin as a string does, but have no terminator.
+    some(']') if input.get(2) == 'R' => (:discard, 3)
+    some(']') if input.get(2) == 'P' and input.skip(3, hex_digits) >= 10 => (:discard, 10)
     some(']' | 'P' | 'X' | '^' | '_') => (:discard, control_string_size(input))
     some('M') => (:up(1), 2)
     else => {

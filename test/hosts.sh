@@ -57,6 +57,22 @@ if [ "$status" != 4 ] || [ "$got" != "excerpt: the library stopped (Memory), wit
   exit 1
 fi
 
+# Usage: expect_fit ROW FORMAT COUNT
+# Numbered lines are written whole as HTML, in the heap that a row of README.md's first table gives.
+expect_fit() {
+  seq -f "$(printf '%b' "$2")" "$3" > dist/fit.log
+  times=$(grep -m 1 "^| $1" README.md | cut -d '|' -f 3)
+  heap=$((times * $(wc -c < dist/fit.log) + 32000))
+  cc -O2 -DMAX_MEMORY=$heap -iquote dist/c hosts/c/excerpt.c dist/c/libflatlog.a -pthread -o dist/fit
+  if [ "$(dist/fit html < dist/fit.log | wc -l)" -ne "$3" ]; then
+    echo "$3 lines of $2 weren't written whole" >&2
+    exit 1
+  fi
+}
+
+expect_fit 'Plain lines' 'ok  \texample.org/project/internal/storage/package%05g\t0.012s' 10000
+expect_fit 'Plain lines' '<testcase name="t%06g" class="a.b" time="0.1"></testcase>' 4100
+
 # A line that's over the limit is left out with the one after it, and the sample caller says so.
 status=0
 got=$({ echo ok; head -c 34000000 /dev/zero | tr '\0' '\t'; printf 'x\nend\n'; } | dist/excerpt text 2>&1) || status=$?

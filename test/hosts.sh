@@ -4,13 +4,14 @@ set -eu
 
 stet build --lib c flatlog.stet -o dist/c
 sed -n '/^```c$/,/^```$/p' README.md | grep -v '^```' > dist/c/readme_example.c
-for program in excerpt test_api test_large test_memory test_ends test_readme; do
+for program in excerpt test_api test_large test_memory test_tables test_ends test_readme; do
   cc -O2 -Wall -Wextra -Werror -iquote dist/c hosts/c/$program.c dist/c/libflatlog.a -pthread -o dist/$program
 done
 
 dist/test_api
 dist/test_large
 dist/test_memory
+dist/test_tables
 dist/test_ends
 dist/test_readme
 

@@ -23,6 +23,7 @@ None.
    other log still gives the right lines, in about the memory that `flatten` takes.
 10. A bar that's drawn with repeats looks the same as one that's spelled out.
 11. Discarding a complete control never takes the text after it.
+12. A log of a kind that README.md lists fits in the heap that it gives for that kind.
 
 ## Other rules
 - Tabs, moves down and sideways, `ESC[J` and repeats are applied, though SPEC.md doesn't list them.

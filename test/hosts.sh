@@ -71,8 +71,8 @@ expect_fit() {
   fi
 }
 
-expect_fit 'Plain lines' 'ok  \texample.org/project/internal/storage/package%05g\t0.012s' 10000
-expect_fit 'Plain lines' '<testcase name="t%06g" class="a.b" time="0.1"></testcase>' 4100
+expect_fit 'Text with up to three tabs' 'ok  \texample.org/project/internal/storage/package%05g\t0.012s' 10000
+expect_fit 'Any plain text' '<testcase name="t%06g" class="a.b" time="0.1"></testcase>' 4100
 
 # A line that's over the limit is left out with the one after it, and the sample caller says so.
 status=0

@@ -112,7 +112,7 @@ static void test_cursor_that_goes_further(void) {
   expect_counts(1, 0, 0);
 }
 
-// README.md quotes these budgets.
+// These are tighter than README.md's table, since each is for one log and not for a whole kind.
 static void test_budgets(void) {
   static const struct {
     const char *name, *line;

@@ -1,5 +1,6 @@
 // Checks how much memory each kind of log takes, by flattening it and writing all of it as HTML in a
-// capped heap. README.md quotes these budgets, which are up to a quarter above what was measured.
+// capped heap. These budgets are up to a quarter above what was measured, to notice a log that starts to
+// take more. README.md's tables cover whole kinds of log, and test_tables.c checks those.
 #include "flatlog.h"
 
 #include <stdio.h>

@@ -14,7 +14,7 @@
 
 enum { million = 1000 * 1000, capacity = 200 * million, screen_lines = 1250 };
 
-typedef enum { unstyled, colored_word } Styling;
+typedef enum { unstyled, colored_word, any_colors, any_styles } Styling;
 
 typedef struct {
   const char *row;  // How its row begins in both tables.
@@ -24,12 +24,17 @@ typedef struct {
 } Kind;
 
 static const Kind kinds[] = {
-    {"| Plain lines", 2, true, unstyled},
-    {"| Such lines with a colored word", 0, true, colored_word},
+    {"| Plain text with none of", 0, false, unstyled},
+    {"| Any plain text", 0, true, unstyled},
+    {"| Text with up to three tabs", 3, true, unstyled},
+    {"| Text with one colored word", 0, true, colored_word},
+    {"| Text with any number of tabs", million, true, unstyled},
+    {"| Text with any number of colors", 0, true, any_colors},
+    {"| Text with any tabs and any styles", million, true, any_styles},
 };
 
 // The least that a line's bytes average in each column, counting its newline and not its escapes.
-static const size_t column_lengths[] = {50};
+static const size_t column_lengths[] = {50, 20, 1};
 
 static size_t read_figure(size_t table, const Kind *kind, size_t column) {
   FILE *readme = fopen("README.md", "r");
@@ -61,21 +66,30 @@ static void add(const char *text) {
   while (*text) captured[size++] = *text++;
 }
 
+// A style that lasts takes no more of the log's bytes, but is written out for every span.
+static void start_log(const Kind *kind) {
+  size = 0;
+  if (kind->styling == any_colors) add("\033[1;31;44m");
+  if (kind->styling == any_styles) add("\033[1;2;3;4;7;9m");
+}
+
 // Adds a line of at least `length` bytes, not counting its escapes.
 static void draw_line(const Kind *kind, size_t length) {
   static const char *plain[] = {"x", "x", "é", "世"};
   static const char *markup[] = {"\"", "\"", "\"", "'", "&", "<", ">", "\xff", "x", "é"};
   static const char *colors[] = {"\033[31m", "\033[1;42m", "\033[1;31;42m", "\033[38;2;10;20;30m"};
   const char *letter = kind->has_markup ? PICK(markup) : PICK(plain);
-  size_t tabs = below(4) ? kind->max_tabs : below(kind->max_tabs + 1), tab_parity = below(2);
+  size_t tabs = below(2) ? kind->max_tabs : below(4) % (kind->max_tabs + 1), tab_parity = below(2);
   size_t word_at = below(4) ? 1 : 0;
 
   for (size_t at = 0, text_bytes = 1; text_bytes < length; at++) {
-    if (kind->styling == colored_word && at == word_at) add(PICK(colors));
     bool is_tab = at % 2 == tab_parity && at / 2 < tabs;
+    if (kind->styling == colored_word && at == word_at) add(PICK(colors));
+    if (kind->styling == any_colors && length > 2) add(at % 2 ? "\033[31m" : "\033[32m");
+    if (kind->styling == any_styles && at / 2 >= tabs) add(at % 2 ? "\033[3m" : "\033[23m");
     add(is_tab ? "\t" : letter);
-    text_bytes += is_tab ? 1 : strlen(letter);
     if (kind->styling == colored_word && at == word_at) add("\033[m");
+    text_bytes += is_tab ? 1 : strlen(letter);
   }
 
   add("\n");
@@ -113,29 +127,29 @@ static void flatten_and_write(bool keeps_ends, uint64_t limit, uint64_t share) {
   flatlog_Log_html(&log, 0, flatlog_Log_line_count(&log));
 }
 
-// Says whether what was drawn fits, and starts a new log.
 static bool fits(bool keeps_ends, uint64_t limit, uint64_t share, size_t max_memory) {
   flatlog_Heap heap = {.limit = max_memory};
   bool has_returned = flatlog_TRY(&heap, flatten_and_write(keeps_ends, limit, share)) == flatlog_RETURNED;
   flatlog_free_heap(&heap);
-  size = 0;
   return has_returned;
 }
 
 // Sizes go by the figure, so that each kind's largest logs need far more than the fixed allowance.
 static bool whole_log_fits(const Kind *kind, size_t least, size_t figure) {
+  start_log(kind);
   size_t wanted = (20 * million / figure) >> below(10);
   for (size_t left = below(4) ? 1 : 3; left > 0; left--) draw_stretch(kind, draw_length(least), wanted);
   return fits(false, UINT64_MAX, 0, 32 * 1000 + figure * size);
 }
 
 static bool ends_fit(const Kind *kind, size_t least, size_t figure) {
+  start_log(kind);
   size_t limit = (20 * million + below(20 * million)) / figure, screen_bytes = 0;
 
   // What lines of one length free may be of no use to those of another, so some logs' lines shorten.
-  size_t stretch_count = below(8) ? 1 : 16, length = draw_length(least);
+  size_t stretch_count = below(8) ? 1 : 16, step = below(2) ? 1 : 16, length = draw_length(least);
   while (stretch_count-- > 0) {
-    size_t bytes = draw_stretch(kind, length + 16 * stretch_count, 2 * limit);
+    size_t bytes = draw_stretch(kind, length + step * stretch_count, 2 * limit);
     if (bytes > screen_bytes) screen_bytes = bytes;
   }
 

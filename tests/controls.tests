@@ -3,6 +3,7 @@
 import ./helpers { flat }
 
 const esc = "\u{1b}"
+const csi = "\u{1b}["
 
 test "a palette control doesn't take the rest of its line" {
   expect flat("{esc}c{esc}]Rerror: x\nnext\n") == "error: x\nnext\n"
@@ -18,4 +19,19 @@ test "without seven hexadecimal digits, ESC ] P begins a string" {
   string = each("P12;title", "P", "P123456", "P123456g", "Pg1234567", "p1234567", "r")
   expect flat("a{esc}]{string}{each("\u{7}", "{esc}\\")}b") == "ab\n"
   expect flat("a{esc}]{string}") == "a\n"
+}
+
+test "a reset turns styling off" {
+  expect flat("{csi}8mhid\n{esc}cerror\n") == "{csi}0;8mhid{csi}0m\nerror\n"
+  expect flat("{csi}8ma\n{esc}cb{csi}1;31mc{csi}!pd")
+    == "{csi}0;8ma{csi}0m\nb{csi}0;1;31mc{csi}0md\n"
+}
+
+test "a reset erases nothing, and leaves the cursor where it is" {
+  expect flat("one\ntwo\nx{csi}A{each("{esc}c", "{csi}!p")}!") == "one\nt!o\nx\n"
+}
+
+test "controls that only look like a reset leave the style on" {
+  control = each("[p", "[!q", "[!!p", "[?!p", "[1!p", "[61\"p", "[c", "(c")
+  expect flat("{csi}1m{esc}{control}a") == "{csi}0;1ma{csi}0m\n"
 }

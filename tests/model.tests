@@ -68,6 +68,14 @@ table Ink | foreground: Str | background: Str | color: Color {
   direct  | "38:2::1:2:3"   | "48;2;1;2;3"    | :rgb(Rgb { red: 1, green: 2, blue: 3 })
 }
 
+// Every way to turn all styling off.
+table Reset | text: Str {
+  zero      | "\u{1b}[0m"
+  empty     | "\u{1b}[m"
+  full      | "\u{1b}c"
+  soft      | "\u{1b}[!p"
+}
+
 type Step =
   | write(Glyph)
   | repeat(RepeatCount)
@@ -75,7 +83,7 @@ type Step =
   | background(Ink)
   | turn_on(Effect)
   | turn_off(Effect)
-  | reset
+  | reset(Reset)
   | newline
   | carriage_return
   | backspace
@@ -101,7 +109,7 @@ fn Step.bytes(self) -> Text {
     :background(ink) => "\u{1b}[{ink.background}m"
     :turn_on(effect) => "\u{1b}[{effect.on}m"
     :turn_off(effect) => "\u{1b}[{effect.off}m"
-    :reset => "\u{1b}[0m"
+    :reset(reset) => reset.text
     :newline => "\n"
     :carriage_return => "\r"
     :backspace => "\u{8}"
@@ -195,7 +203,7 @@ fn model_lines(steps: [Step]) -> List<List<Look>> {
       :background(ink) => style.background = ink.color
       :turn_on(effect) => turn(edit style, effect, true)
       :turn_off(effect) => turn(edit style, effect, false)
-      :reset => style = Style {}
+      :reset(_) => style = Style {}
       :newline => (y, x) = (y + 1, 0)
       :carriage_return => x = 0
       :backspace => if x > 0 { x -= 1 }
@@ -256,7 +264,7 @@ fn crowded_step(edit rng: random.Rng) -> Step {
     0..=29 => :write(Glyph.all[rng.below(Glyph.all.size)])
     30..=33 => :foreground(ink)
     34 | 59..=61 => :turn_on(effect)
-    35..=36 => :reset
+    35..=36 => :reset(Reset.all[rng.below(Reset.all.size)])
     37..=39 => :newline
     40..=43 => :carriage_return
     44..=52 => :backspace

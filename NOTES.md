@@ -66,6 +66,8 @@ None.
   `flatlog_TRY` with a capped heap, as both samples do.
 - The styles are 16, 256 and 24-bit colors, bold, dim, italic, underline, inverse, hidden and
   strikethrough. Blinking, an underline's shape and color, and colors that are out of range are ignored.
+- `ESC c` and `ESC[!p` turn all styling off, as `ESC[0m` does. They erase nothing, and leave the cursor
+  where it is.
 - Dim text may fade its background in HTML.
 - Bytes that aren't UTF-8 become U+FFFD. U+0080 to U+009F, the Unicode line separators and the marks
   that reorder text are discarded, each by itself.

@@ -123,6 +123,8 @@ fn escape_sequence(input: [u8], previous: [u8]) -> (Command, Int) {
     some(']') if input.get(2) == 'P' and input.skip(3, hex_digits) >= 10 => (:discard, 10)
     some(']' | 'P' | 'X' | '^' | '_') => (:discard, control_string_size(input))
     some('M') => (:up(1), 2)
+    // A full reset would also clear a terminal's screen, but mustn't wipe the log.
+    some('c') => (:set_style("0"), 2)
     else => {
       end = input.skip(1, intermediates)
       (:discard, if input.get(end) is some('0'..='~') { end + 1 } else { end })
@@ -139,7 +141,11 @@ fn control_sequence(input: [u8], previous: [u8]) -> (Command, Int) {
   if end == input.size or input[end] is not '@'..='~' { return (:discard, end) }
 
   // Any other byte makes it a different control, as `ESC[>4;2m` is a keyboard setting.
-  if input.skip(2, numeric_parameters) != end { return (:discard, end + 1) }
+  if input.skip(2, numeric_parameters) != end {
+    is_soft_reset = input[2..end + 1] == "!p"
+    return (if is_soft_reset { :set_style("0") } else { :discard }, end + 1)
+  }
+
   (control_function(input[end], input[2..end], previous), end + 1)
 }
 

@@ -31,6 +31,8 @@ test first_command {
   "\u{1b}[J"          => (:erase_below, 3)
   "\u{1b}[0J"         => (:erase_below, 4)
   "\u{1b}[1;38:5:9mx" => (:set_style("1;38:5:9"), 11)
+  "\u{1b}cx"          => (:set_style("0"), 2)
+  "\u{1b}[!px"        => (:set_style("0"), 4)
 }
 
 test "a count too large for an Int is still a move up" {
@@ -42,7 +44,6 @@ test "other controls are discarded whole" {
     "\u{0}",
     "\u{7}",
     "\u{c}",
-    "\u{1b}c",
     "\u{1b}7",
     "\u{1b}(B",
     "\u{1b}\\",
@@ -100,7 +101,7 @@ test "of all the control sequences, just eleven are applied" {
 test "every other escape sequence is discarded whole" {
   for final in 0x30..=0x7e {
     letter = Char(u8(final))
-    if letter is not '[' | ']' | 'P' | 'X' | '^' | '_' | 'M' {
+    if letter is not '[' | ']' | 'P' | 'X' | '^' | '_' | 'M' | 'c' {
       expect first_command("\u{1b}{letter}after") == (:discard, 2)
     }
 

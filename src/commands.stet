@@ -98,6 +98,9 @@ pub inline fn first_command(input: [u8], previous: [u8] = "") -> (Command, Int) 
   }
 
   claim if input[..result.1].has('\n') { result.0 is :newline or is_closed_string(input, result.1) }
+  claim if input[..result.1].has(0x0b) or input[..result.1].has(0x0c) {
+    result.0 is not :discard or is_closed_string(input, result.1)
+  }
 
   text_size = input.find_in_or_end(controls)
   if text_size > 0 { return (:print(Printable.of(input[..text_size])), text_size) }

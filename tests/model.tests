@@ -76,6 +76,17 @@ table Reset | text: Str {
   soft      | "\u{1b}[!p"
 }
 
+// The ways to go to the next line, besides a plain newline.
+table LineBreak          | text: Str           | keeps_column: Bool {
+  next_line              | "\u{1b}E"           | false
+  index                  | "\u{1b}D"           | true
+  form_feed              | "\u{c}"             | true
+  vertical_tab           | "\u{b}"             | true
+  newline_in_string      | "\u{1b}]0;cut\n"    | false
+  form_feed_in_string    | "\u{1b}]0;cut\u{c}" | true
+  vertical_tab_in_string | "\u{1b}Pcut\u{b}"   | true
+}
+
 type Step =
   | write(Glyph)
   | repeat(RepeatCount)
@@ -85,6 +96,7 @@ type Step =
   | turn_off(Effect)
   | reset(Reset)
   | newline
+  | line_break(LineBreak)
   | carriage_return
   | backspace
   | tab
@@ -111,6 +123,7 @@ fn Step.bytes(self) -> Text {
     :turn_off(effect) => "\u{1b}[{effect.off}m"
     :reset(reset) => reset.text
     :newline => "\n"
+    :line_break(line_break) => line_break.text
     :carriage_return => "\r"
     :backspace => "\u{8}"
     :tab => "\t"
@@ -205,6 +218,7 @@ fn model_lines(steps: [Step]) -> List<List<Look>> {
       :turn_off(effect) => turn(edit style, effect, false)
       :reset(_) => style = Style {}
       :newline => (y, x) = (y + 1, 0)
+      :line_break(line_break) => (y, x) = (y + 1, if line_break.keeps_column { x } else { 0 })
       :carriage_return => x = 0
       :backspace => if x > 0 { x -= 1 }
       :tab => x = (x / 8 + 1) * 8
@@ -299,7 +313,7 @@ test "a line that's redrawn many times gives the model's line" (seed: u32) {
 fn roaming_step(edit rng: random.Rng) -> Step {
   few = Few(rng.below(3) + 1)
   count = Count.all[rng.below(Count.all.size)]
-  match rng.below(30) {
+  match rng.below(31) {
     0..=3 => :up(few)
     4 => :down(count)
     5 => :down_to_line_start(count)
@@ -307,6 +321,7 @@ fn roaming_step(edit rng: random.Rng) -> Step {
     8 => :right(count)
     9 => :to_column(count)
     10 => :erase_below
+    11 => :line_break(LineBreak.all[rng.below(LineBreak.all.size)])
     else => crowded_step(edit rng)
   }
 }

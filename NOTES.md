@@ -31,8 +31,10 @@ None.
 - The terminal is endlessly wide and tall. Nothing wraps, and a move up stops at the first line.
 - A newline also returns to the first column. A move up by `ESC[nA` or `ESC M` keeps its column, and
   one by `ESC[nF` doesn't.
+- `ESC E` does what a newline does. So do `ESC D`, a form feed and a vertical tab, except that they keep
+  the column, however far right that is.
 - `ESC[nB` moves down and keeps its column, and `ESC[nE` goes to column 1 too. Both stop at the lowest
-  line that the cursor has ever been on, even if that has been erased. So only a newline adds a line.
+  line that the cursor has ever been on, even if that has been erased. So neither adds a line.
 - `ESC[nD` moves left, and stops at column 1. `ESC[nC` moves right, and `ESC[nG` goes to column n. Both
   stop at column 1,000, or at the cursor's own column if that's further right. Text and tabs go past it.
 - In a move, a missing or zero n means 1, n may be of any size, and only the first parameter counts.
@@ -78,7 +80,8 @@ None.
 - A sequence that's cut off is discarded, and never hides the next line. A control in the middle of a
   sequence cuts it off, so a NUL inside `ESC[31m` leaves the rest as text.
 - A control string, such as a title or a picture, can span lines only if `ESC \` closes it. Any other
-  ends at a bell, or is taken to be cut off at the end of its line.
+  ends at a bell, or is taken to be cut off at a newline, a form feed or a vertical tab, whichever
+  comes first.
 - `ESC]R` is a whole control, and so is `ESC]P` with seven hexadecimal digits in either case. Just that
   much is discarded, whatever follows. Without seven such digits, `ESC]P` begins a control string.
 - Every line of an excerpt ends with a newline. Terminal text assumes that styling is off before it,

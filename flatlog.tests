@@ -240,6 +240,7 @@ table Fragment    | text: Str {
   erase           | "K"
   erase_below     | "J"
   newline         | "\n"
+  form_feed       | "\u{c}"
   carriage_return | "\r"
   backspace       | "\u{8}"
   tab             | "\t"

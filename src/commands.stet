@@ -13,6 +13,8 @@ pub type Command =
   | repeat(SpacingChar, Size)
   | set_style([u8])
   | newline
+  // A newline that keeps the cursor's column.
+  | line_feed
   | carriage_return
   | backspace
   | tab
@@ -38,7 +40,7 @@ const numeric_parameters = ascii_set("0123456789;:")
 const hex_digits = ascii_set("0123456789abcdefABCDEF")
 const string_enders = ascii_set("\u{18}\u{1a}\u{1b}")
 const string_enders_and_bell = ascii_set("\u{18}\u{1a}\u{1b}\u{7}")
-const newline_and_bell = ascii_set("\n\u{7}")
+const line_ends_and_bell = ascii_set("\n\u{b}\u{c}\u{7}")
 
 // Whether the first `size` bytes are a control that needs nothing more. A string that `ESC \`
 // closes counts as two, of which this is the second.
@@ -99,7 +101,7 @@ pub inline fn first_command(input: [u8], previous: [u8] = "") -> (Command, Int) 
 
   claim if input[..result.1].has('\n') { result.0 is :newline or is_closed_string(input, result.1) }
   claim if input[..result.1].has(0x0b) or input[..result.1].has(0x0c) {
-    result.0 is not :discard or is_closed_string(input, result.1)
+    result.0 is :line_feed or is_closed_string(input, result.1)
   }
 
   text_size = input.find_in_or_end(controls)
@@ -107,6 +109,7 @@ pub inline fn first_command(input: [u8], previous: [u8] = "") -> (Command, Int) 
 
   match input[0] {
     '\n' => (:newline, 1)
+    0x0b | 0x0c => (:line_feed, 1)
     '\r' => (:carriage_return, 1)
     0x08 => (:backspace, 1)
     '\t' => (:tab, 1)
@@ -125,6 +128,8 @@ fn escape_sequence(input: [u8], previous: [u8]) -> (Command, Int) {
     some(']') if input.get(2) == 'R' => (:discard, 3)
     some(']') if input.get(2) == 'P' and input.skip(3, hex_digits) >= 10 => (:discard, 10)
     some(']' | 'P' | 'X' | '^' | '_') => (:discard, control_string_size(input))
+    some('D') => (:line_feed, 2)
+    some('E') => (:newline, 2)
     some('M') => (:up(1), 2)
     // A full reset would also clear a terminal's screen, but mustn't wipe the log.
     some('c') => (:set_style("0"), 2)
@@ -203,6 +208,6 @@ fn control_string_size(input: [u8]) -> Int {
   if input[end..].starts_with("\u{1b}\\") { return end }
 
   // It may have been cut off, and a later bell may be just a beep, so it only takes its own line.
-  size = 2 + input[2..end].find_in_or_end(newline_and_bell)
+  size = 2 + input[2..end].find_in_or_end(line_ends_and_bell)
   if input.get(size) == bell { size + 1 } else { size }
 }

@@ -5,6 +5,10 @@ test "text runs up to the next control" {
 test first_command {
   "\r\n"              => (:carriage_return, 1)
   "\n"                => (:newline, 1)
+  "\u{1b}Ex"          => (:newline, 2)
+  "\u{1b}Dx"          => (:line_feed, 2)
+  "\u{b}"             => (:line_feed, 1)
+  "\u{c}"             => (:line_feed, 1)
   "\u{8}"             => (:backspace, 1)
   "\t"                => (:tab, 1)
   "\u{1b}[Ax"         => (:up(1), 3)
@@ -43,7 +47,7 @@ test "other controls are discarded whole" {
   control = each(
     "\u{0}",
     "\u{7}",
-    "\u{c}",
+    "\u{e}",
     "\u{1b}7",
     "\u{1b}(B",
     "\u{1b}\\",
@@ -70,11 +74,11 @@ test "other controls are discarded whole" {
   expect first_command("{control}after") == (:discard, control.size)
 }
 
-test "of all the one-byte controls, just four are applied" {
+test "of all the one-byte controls, just six are applied" {
   for byte in 0..0x20 {
     input = [u8(byte)]
     (command, size) = first_command(input)
-    expect size == 1 and (command is not :discard) == (byte is 0x08 | 0x09 | 0x0a | 0x0d)
+    expect size == 1 and (command is not :discard) == (byte is 0x08..=0x0d)
   }
 }
 
@@ -101,7 +105,7 @@ test "of all the control sequences, just eleven are applied" {
 test "every other escape sequence is discarded whole" {
   for final in 0x30..=0x7e {
     letter = Char(u8(final))
-    if letter is not '[' | ']' | 'P' | 'X' | '^' | '_' | 'M' | 'c' {
+    if letter is not '[' | ']' | 'P' | 'X' | '^' | '_' | 'D' | 'E' | 'M' | 'c' {
       expect first_command("\u{1b}{letter}after") == (:discard, 2)
     }
 

@@ -106,9 +106,18 @@ inline fn Screen.run(edit self, take command: Command) {
     }
   }
 
-  // Only a newline adds a line, and nothing removes one.
+  // Only a newline or a line feed adds a line, and nothing removes one.
   claim @rows.size
-    == if command is :newline { max(old @rows.size, old @row + 2) } else { old @rows.size }
+    == if command is :newline | :line_feed {
+      max(old @rows.size, old @row + 2)
+    } else {
+      old @rows.size
+    }
+
+  // Both leave the line that they end, so what comes next can't overwrite it.
+  claim if command is :newline | :line_feed {
+    @row == old @row + 1 and @column == if command is :newline { 0 } else { old @column }
+  }
 
   // A move changes no text and no style, and never takes the cursor further past column 1,000.
   claim if is_move(command) {
@@ -133,9 +142,10 @@ inline fn Screen.run(edit self, take command: Command) {
     :set_style(parameters) => @style.apply(parameters)
     :newline => {
       // Output from a pipe has no carriage returns, so a newline does that job too.
-      if @row + 1 == @rows.size { @rows.push(Row()) }
-      (@row, @column) = (@row + 1, 0)
+      @column = 0
+      @feed_line()
     }
+    :line_feed => @feed_line()
     :carriage_return => @column = 0
     :backspace => @column = max(@column - 1, 0)
     :tab => @column = right_of(@column, tab_width - @column % tab_width)
@@ -165,6 +175,11 @@ fn Screen.repeat(edit self, char: SpacingChar, count: Size) {
   was_new = @rows[@row].is_new()
   @column = @rows[@row].repeat(@column, char, count, @style, edit @covered)
   if @row < @listed_count and was_new and not @rows[@row].is_new() { @written.push(@row, is_below) }
+}
+
+inline fn Screen.feed_line(edit self) {
+  if @row + 1 == @rows.size { @rows.push(Row()) }
+  @row += 1
 }
 
 fn Screen.clear_rows_below(edit self) {

@@ -145,7 +145,12 @@ inline fn Screen.run(edit self, take command: Command) {
       @column = 0
       @feed_line()
     }
-    :line_feed => @feed_line()
+    :line_feed => {
+      // The column can now grow with every line of the log, and a flag for each would fill the
+      // heap.
+      if @column > right_stop { @covered = ColumnSet.of_ranges() }
+      @feed_line()
+    }
     :carriage_return => @column = 0
     :backspace => @column = max(@column - 1, 0)
     :tab => @column = right_of(@column, tab_width - @column % tab_width)

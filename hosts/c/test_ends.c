@@ -90,6 +90,17 @@ static void test_repeats_that_are_left_out(void) {
   expect_line(1, million + 1, "!!!\n");
 }
 
+// Each line begins where the last one ended, and is redrawn there.
+static void test_lines_that_keep_their_column(void) {
+  size = 0;
+  add("start\n", 1);
+  add("wait |\b/\fwait |\b/\vwait |\b/\033D", million);
+  add("\rerror\n", 1);
+  keep("lines that keep their column", 65536, 6, 2 * million);
+  expect_counts(1, 3 * million, 1);
+  expect_line(1, 3 * million + 1, "error\n");
+}
+
 // These have the budget that test_memory.c gives `flatten`.
 static void test_cursor_that_goes_further(void) {
   size = 0;
@@ -150,6 +161,7 @@ int main(void) {
   test_runaway_job("bar\n\033[A\033[Jy\n");
   test_cursor_that_stays_within_reach();
   test_repeats_that_are_left_out();
+  test_lines_that_keep_their_column();
   test_cursor_that_goes_further();
   test_budgets();
 

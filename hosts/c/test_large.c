@@ -97,6 +97,13 @@ int main(void) {
   add("\033[Ax\b\033[K", million);
   expect(2 * million, million, 0, 2 * million);
 
+  // A staircase of a million lines, which asks for a terabyte of gaps, and then one with each step erased.
+  add("ab\bc\f", million);
+  expect_ends(15, 1, million - 1, 3);
+  expect(15, 3, million - 3, 15);
+  add("\tx\by\033[2K\v", million);
+  expect(million, million, 0, million);
+
   // Redraws of the first and last of a million lines in turn.
   add("x\n", million);
   add("\033[1000000Fy\033[999999Bz\033[99999999999E", million);
@@ -182,6 +189,10 @@ int main(void) {
   add("\033Pq", 1);
   add("~~@@vv$-\n", million);
   add("\033\\", 1);
+  expect(UINT64_MAX, million, 0, million);
+
+  // A million strings that form feeds cut off.
+  add("\033]0;cut\f", million);
   expect(UINT64_MAX, million, 0, million);
 
   free(captured);

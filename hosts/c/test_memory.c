@@ -30,11 +30,13 @@ static const Kind kinds[] = {
     {"huge repeats that are erased", "x\033[999999999999by\r\033[K", 0},
     {"a spinner", "|\b/\b", 0},
     {"two spinners", "|\n/\n\033[2A", 0},
+    {"two spinners that keep their column", "|\b\f/\b\033D\033[2A", 0},
     {"a redrawn letter with many accents", "e\033[m" TEN(TEN("\u0301")) "\r", 0},
     {"discarded controls", "\033[?25l\033]0;title\a", 0},
     {"one long line", "x", 3.5},
     {"a color for each letter", "\033[31mx\033[32my", 64},
     {"empty lines", "\n", 150},
+    {"form feeds", "\f", 150},
     {"one-letter lines", "x\n", 150},
     {"a tab before each letter", "\tx", 190},
 };

@@ -110,6 +110,7 @@ type Step =
   | erase_to_end
   | erase_through_cursor
   | erase_line
+  | erase_columns(Count)
   | erase_below
   | hide_cursor
 
@@ -137,6 +138,7 @@ fn Step.bytes(self) -> Text {
     :erase_to_end => "\u{1b}[K"
     :erase_through_cursor => "\u{1b}[1K"
     :erase_line => "\u{1b}[2K"
+    :erase_columns(count) => "\u{1b}[{count.parameters}X"
     :erase_below => "\u{1b}[J"
     :hide_cursor => "\u{1b}[?25l"
   }
@@ -232,6 +234,9 @@ fn model_lines(steps: [Step]) -> List<List<Look>> {
       :erase_to_end => for at in x..grid[y].cells.size { grid[y].blank(at) }
       :erase_through_cursor => for at in 0..=x { grid[y].blank(at) }
       :erase_line => for at in 0..grid[y].cells.size { grid[y].blank(at) }
+      :erase_columns(count) => for at in x..min(x + count.n, grid[y].cells.size) {
+        grid[y].blank(at)
+      }
       :erase_below => {
         for at in x..grid[y].cells.size { grid[y].blank(at) }
         for below in y + 1..=lowest { grid[below] = GridRow {} }
@@ -313,7 +318,7 @@ test "a line that's redrawn many times gives the model's line" (seed: u32) {
 fn roaming_step(edit rng: random.Rng) -> Step {
   few = Few(rng.below(3) + 1)
   count = Count.all[rng.below(Count.all.size)]
-  match rng.below(31) {
+  match rng.below(32) {
     0..=3 => :up(few)
     4 => :down(count)
     5 => :down_to_line_start(count)
@@ -322,6 +327,7 @@ fn roaming_step(edit rng: random.Rng) -> Step {
     9 => :to_column(count)
     10 => :erase_below
     11 => :line_break(LineBreak.all[rng.below(LineBreak.all.size)])
+    12 => :erase_columns(count)
     else => crowded_step(edit rng)
   }
 }
@@ -330,6 +336,27 @@ test "redraws that move in every direction give the model's lines" (seed: u32) {
   var rng = random.new(seed), steps = List<Step>()
   for _ in 0..400 { steps.push(roaming_step(edit rng)) }
   for end in 40..=steps.size by 40 { expect_agreement(steps[..end], u16.max_value()) }
+}
+
+// Some of these erase many times between two writes, and so between a letter and its accent.
+test "a line that's erased here and there gives the model's line" (seed: u32) {
+  var rng = random.new(seed), steps = List<Step>()
+  counts = Count.all.filter(count => count.n <= 3)
+  for _ in 0..40 {
+    for _ in 0..rng.below(8) {
+      step = crowded_step(edit rng)
+      steps.push(if step is :newline { :carriage_return } else { step })
+    }
+
+    for _ in 0..[1, 1, 2, 20][rng.below(4)] {
+      distance = counts[rng.below(counts.size)]
+      count = counts[rng.below(counts.size)]
+      steps.extend([:left(distance), :erase_columns(count), :right(distance)])
+    }
+
+    steps.push(:write(:accent))
+    expect_agreement(steps, u16.max_value())
+  }
 }
 
 // The runs above stay on a few lines. These jump about a tall log, writing lines in any order.

@@ -39,6 +39,8 @@ None.
   stop at column 1,000, or at the cursor's own column if that's further right. Text and tabs go past it.
 - In a move, a missing or zero n means 1, n may be of any size, and only the first parameter counts.
   A move writes nothing, erases nothing and keeps the style.
+- `ESC[nX` erases n columns, from the cursor's own to the right. The cursor and the style stay, and
+  nothing shifts. Its n is read as a move's is.
 - `ESC[J` and `ESC[0J` erase from the cursor to the end of its line, and all of every line below. The
   cursor stays, and the erased lines remain as empty ones. Here too only the first parameter counts.
 - `ESC[1J`, `ESC[2J` and `ESC[3J` are discarded, so that a watcher that clears its screen can't wipe

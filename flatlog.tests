@@ -238,6 +238,7 @@ table Fragment    | text: Str {
   right           | "C"
   left            | "D"
   erase           | "K"
+  erase_columns   | "X"
   erase_below     | "J"
   newline         | "\n"
   form_feed       | "\u{c}"

@@ -27,6 +27,8 @@ pub type Command =
   // Columns count from 0 here, and from 1 in the log.
   | to_column(Size)
   | erase(Erasure)
+  // That many, from the cursor's own to the right.
+  | erase_columns(Size)
   // The rest of the cursor's line, and all of every line below it.
   | erase_below
   | discard
@@ -172,6 +174,7 @@ fn control_function(final: u8, parameters: [u8], previous: [u8]) -> Command {
     ('K', 0) => :erase(:to_end)
     ('K', 1) => :erase(:through_cursor)
     ('K', 2) => :erase(:whole_line)
+    ('X', _) => :erase_columns(max(count, 1))
     // The other forms would let a watcher that clears its screen wipe the log.
     ('J', 0) => :erase_below
     ('b', _) if char_to_repeat(previous) is some(char) => :repeat(char, max(count, 1))

@@ -32,6 +32,8 @@ test first_command {
   "\u{1b}[K"          => (:erase(:to_end), 3)
   "\u{1b}[1K"         => (:erase(:through_cursor), 4)
   "\u{1b}[2K"         => (:erase(:whole_line), 4)
+  "\u{1b}[X"          => (:erase_columns(1), 3)
+  "\u{1b}[3;9X"       => (:erase_columns(3), 6)
   "\u{1b}[J"          => (:erase_below, 3)
   "\u{1b}[0J"         => (:erase_below, 4)
   "\u{1b}[1;38:5:9mx" => (:set_style("1;38:5:9"), 11)
@@ -82,14 +84,14 @@ test "of all the one-byte controls, just six are applied" {
   }
 }
 
-test "of all the control sequences, just eleven are applied" {
+test "of all the control sequences, just twelve are applied" {
   parameters = each("", "0", "1", "2", "3", "1;1")
   previous = each("", "x")
   for final in 0x40..=0x7e {
     letter = Char(u8(final))
     sequence = "\u{1b}[{parameters}{letter}"
     is_applied = match letter {
-      'm' | 'A'..='G' => true
+      'm' | 'A'..='G' | 'X' => true
       'b' => previous == "x"
       'J' => parameters is "" | "0"
       'K' => parameters != "3"

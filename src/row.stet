@@ -12,6 +12,7 @@ import ./style { Style, plain }
 
 type Stroke {
   columns: Columns,
+  // If this is empty, the stroke is a blank: it covers its columns, and shows nothing.
   text: Printable,
   style: Style,
   // If this isn't 0, the stroke is a run: its text is one character of this width, which stands for
@@ -21,6 +22,8 @@ type Stroke {
   // strokes too.
   spared: Columns = all_columns,
 }
+
+fn Stroke.is_blank(self) -> Bool { @text.text.is_empty() }
 
 // About what a stroke takes in memory besides its text. For a spinner, that's nearly all of it.
 const stroke_bytes = 72
@@ -100,7 +103,7 @@ inline fn Row.push(edit self, take stroke: Stroke, edit covered: ColumnSet) {
 // An accent can be parted from its letter by a control, as when grep highlights just the letter.
 fn Row.add_marks(edit self, column: Size, marks: Printable) {
   edit last = @strokes.last() else return
-  if last.columns.end != column { return }
+  if last.columns.end != column or last.is_blank() { return }
 
   last.text.add(marks)
   @bytes_until_settling -= marks.text.size
@@ -109,6 +112,34 @@ fn Row.add_marks(edit self, column: Size, marks: Printable) {
 pub fn Row.erase_all_but(edit self, spared: Columns) {
   edit last = @strokes.last() else return
   last.spared = last.spared.overlap(spared)
+}
+
+// Erases columns that may have text on both sides, by covering them with a blank.
+pub fn Row.erase(edit self, columns: Columns, edit covered: ColumnSet) {
+  claim if (old self).is_new() { @is_new() }
+
+  touched = (@strokes.last() else return).columns.overlap(columns)
+
+  // A blank may be too wide for flags.
+  covered = ColumnSet.of_ranges()
+
+  // The newest character goes back on top unless it's erased, since an accent may still join it.
+  newest = if touched.start < touched.end {
+    @strokes[@strokes.size - 1].tail_from(columns.end)
+  } else {
+    @strokes.pop()
+  }
+
+  @push(Stroke { columns, text: Printable(), style: plain }, edit covered)
+  if newest is some(stroke) { @strokes.push(stroke) }
+}
+
+// Copies the last character or two, if they start at `column` or later. Copying all from there on
+// would make each erasure in a long line read that line again.
+fn Stroke.tail_from(self, column: Size) -> Stroke? {
+  within = Columns { ..@columns, start: max(column, @columns.end - 2) }
+  var parts = @visible_text(within, ColumnSet())
+  Stroke { ..try parts.pop(), spared: @spared }
 }
 
 // Drops all that no longer shows. That leaves strokes that don't overlap, from left to right.
@@ -125,7 +156,7 @@ fn Row.settle(edit self, edit covered: ColumnSet) {
     columns = stroke.columns
     spared = spared.overlap(stroke.spared)
     unerased = columns.overlap(spared)
-    if covered.first_gap(unerased) is some(gap) {
+    if not stroke.is_blank() and covered.first_gap(unerased) is some(gap) {
       if gap == columns {
         visible.push(Stroke { ..stroke, spared: all_columns })
       } else {

@@ -124,7 +124,7 @@ inline fn Screen.run(edit self, take command: Command) {
     identical(@rows, old @rows) and @style == old @style and @column < max(1000, old @column + 1)
   }
 
-  claim if command is :erase(_) | :erase_below {
+  claim if command is :erase(_) | :erase_columns(_) | :erase_below {
     @row == old @row and @column == old @column and @style == old @style
   }
 
@@ -162,6 +162,10 @@ inline fn Screen.run(edit self, take command: Command) {
     :right(count) => @move_toward(@column + count)
     :to_column(column) => @move_toward(column)
     :erase(erasure) => @rows[@row].erase_all_but(spared_by(erasure, @column))
+    :erase_columns(count) => {
+      erased = Columns { start: @column, end: min(@column + count, all_columns.end) }
+      @rows[@row].erase(erased, edit @covered)
+    }
     :erase_below => {
       @rows[@row].erase_all_but(spared_by(:to_end, @column))
       @clear_rows_below()

@@ -159,6 +159,7 @@ int main(void) {
 
   test_runaway_job("y\n");
   test_runaway_job("bar\n\033[A\033[Jy\n");
+  test_runaway_job("bar\r\033[3Xy\033E");
   test_cursor_that_stays_within_reach();
   test_repeats_that_are_left_out();
   test_lines_that_keep_their_column();

@@ -144,6 +144,23 @@ int main(void) {
   }
   expect(UINT64_MAX, 1, 0, 2);
 
+  // A million erasures along a very long line, and then a million of nearly all of one.
+  add("x", 8 * million);
+  add("\r", 1);
+  add("\033[X\t", million);
+  expect(UINT64_MAX, 1, 0, 8 * million + 1);
+  add("x", million);
+  add("\033[2G", 1);
+  add("\033[999998X", million);
+  add("\033[99999999999999999999X", million);
+  expect(UINT64_MAX, 1, 0, 2);
+
+  // A line of many pieces whose last letter gets a million accents, each after an erasure.
+  add("x\t", million / 8);
+  add("e", 1);
+  add("\033[X\u0301", million);
+  expect(UINT64_MAX, 1, 0, 3 * million + 2);
+
   // A huge gap that fills the limit exactly.
   add("\t", 8 * million);
   add("x", 1);
@@ -194,6 +211,10 @@ int main(void) {
   // A million strings that form feeds cut off.
   add("\033]0;cut\f", million);
   expect(UINT64_MAX, million, 0, million);
+
+  // Two million palette controls on one line.
+  add("\033]Rx\033]P200cC00f", million);
+  expect(UINT64_MAX, 1, 0, 2 * million + 1);
 
   free(captured);
 }

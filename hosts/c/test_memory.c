@@ -28,11 +28,14 @@ static const Kind kinds[] = {
     {"a stray accent above an erasure", "\u0301\n\033[J\033[F", 0},
     {"a bar that's drawn with repeats", "\r[.\033[39b]\033[2G#\033[11b", 0},
     {"huge repeats that are erased", "x\033[999999999999by\r\033[K", 0},
+    {"a bar that erases its characters", "\r\033[15Xdownloading foo\033[5G\033[3X", 0},
+    {"huge erasures of characters", "\rab\b\033[999999999999X", 0},
     {"a spinner", "|\b/\b", 0},
     {"two spinners", "|\n/\n\033[2A", 0},
     {"two spinners that keep their column", "|\b\f/\b\033D\033[2A", 0},
     {"a redrawn letter with many accents", "e\033[m" TEN(TEN("\u0301")) "\r", 0},
     {"discarded controls", "\033[?25l\033]0;title\a", 0},
+    {"resets and palette controls", "\033c\033]R\033[!p\033]P200cc00", 0},
     {"one long line", "x", 3.5},
     {"a color for each letter", "\033[31mx\033[32my", 64},
     {"empty lines", "\n", 150},
@@ -82,6 +85,11 @@ int main(void) {
     add("\033[J", 1);
     all_fit &= fits("one-letter lines and an erasure", UINT64_MAX, fixed_bytes + 150 * size);
   }
+
+  // Erasures don't pile up, even with no text between them.
+  add("downloading", 1);
+  add("\033[2G\033[X\033[5G\033[2X", 200 * 1000);
+  all_fit &= fits("erasures of the same characters", UINT64_MAX, fixed_bytes);
 
   // This asks for 400 MB of gaps by moving right.
   add("\033[999Cx\n", 400 * 1000);

@@ -30,7 +30,7 @@ static const Kind kinds[] = {
     {"| Text with one colored word", 0, true, colored_word},
     {"| Text with any number of tabs", million, true, unstyled},
     {"| Text with any number of colors", 0, true, any_colors},
-    {"| Text with any tabs and any styles", million, true, any_styles},
+    {"| Text with any tabs, styles", million, true, any_styles},
 };
 
 // The least that a line's bytes average in each column, counting its newline and not its escapes.
@@ -78,6 +78,8 @@ static void draw_line(const Kind *kind, size_t length) {
   static const char *plain[] = {"x", "x", "é", "世"};
   static const char *markup[] = {"\"", "\"", "\"", "'", "&", "<", ">", "\xff", "x", "é"};
   static const char *colors[] = {"\033[31m", "\033[1;42m", "\033[1;31;42m", "\033[38;2;10;20;30m"};
+  static const char *breaks[] = {"\t", "\t", "\t", "\b", "\033[X", "\033[K"};
+  const char *tab = kind->styling == any_styles ? PICK(breaks) : "\t";
   const char *letter = kind->has_markup ? PICK(markup) : PICK(plain);
   size_t tabs = below(2) ? kind->max_tabs : below(4) % (kind->max_tabs + 1), tab_parity = below(2);
   size_t word_at = below(4) ? 1 : 0;
@@ -87,7 +89,7 @@ static void draw_line(const Kind *kind, size_t length) {
     if (kind->styling == colored_word && at == word_at) add(PICK(colors));
     if (kind->styling == any_colors && length > 2) add(at % 2 ? "\033[31m" : "\033[32m");
     if (kind->styling == any_styles && at / 2 >= tabs) add(at % 2 ? "\033[3m" : "\033[23m");
-    add(is_tab ? "\t" : letter);
+    add(is_tab ? tab : letter);
     if (kind->styling == colored_word && at == word_at) add("\033[m");
     text_bytes += is_tab ? 1 : strlen(letter);
   }

@@ -21,9 +21,9 @@ pub type Log { lines: List<Line>, line_count_before_cut: Size, omitted_line_coun
 // The lines that were asked for aren't all in the log, or their range is backward.
 pub data BadRange { line_count: Size }
 
-// Applies the colors, repeats, carriage returns, backspaces, tabs, moves up, down and sideways, and
-// erasures in a line or below the cursor in `captured`, which can be any bytes. Discards its other
-// controls.
+// Applies the colors and their resets, line feeds, repeats, carriage returns, backspaces, tabs,
+// moves up, down and sideways, and erasures in a line or below the cursor in `captured`, which can
+// be any bytes. Discards its other controls.
 //
 // The result's text takes at most `max_bytes`, counting one byte for each line's end. If there's
 // more, it has the first lines that fit, so check `omitted_line_count` and tell your reader.

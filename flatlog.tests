@@ -1,15 +1,8 @@
 import random
 import ./src/style { Style, plain }
+import ./tests/helpers { csi, flat, no_limit, text_of }
 
-const csi = "\u{1b}["
-const no_limit = u64.max_value()
 const red = Style { foreground: :palette(1) }
-
-fn Log.text(self) -> Text {
-  @lines.map(line => line.spans.map(span => span.text).join("") + "\n").join("")
-}
-
-fn flat(captured: Str) -> Text { flatten(captured, no_limit).text() }
 
 test "lines end at a newline or at the end of the log" {
   expect flat("") == ""
@@ -58,7 +51,7 @@ test "a redraw that goes up to a line and back down leaves the other lines alone
 
 test "a move left stops at the first column, and can land inside a wide character" {
   log = flatten("10%{csi}1000D55%{csi}1000D100%\n世界{csi}3D{csi}31mx\n", no_limit)
-  expect log.text() == "100%\n x界\n"
+  expect text_of(log) == "100%\n {csi}0;31mx{csi}0m界\n"
   expect log.spans(0) == [Span { text: "100%", style: plain }]
   expect log.spans(1) == [
     Span { text: " ", style: plain },
@@ -84,7 +77,7 @@ test "one damaged number doesn't fill the limit with spaces" {
   first = "a{" ".repeat(998)}bc\n"
   (max_bytes, kept, omitted) = each((1008, "{first}error\n", 0), (1007, first, 1))
   log = flatten(captured, u64(max_bytes))
-  expect log.text() == kept and log.omitted_line_count() == omitted
+  expect text_of(log) == kept and log.omitted_line_count() == omitted
 }
 
 test "past column 1,000 a move can go left but not right, and a tab carries on" {
@@ -165,21 +158,21 @@ test "the first lines that fit are kept, and the rest are counted" {
     (9, "ab\ncdé\n\n", 0),
   )
   log = flatten("ab\ncdé\n\n", u64(max_bytes))
-  expect log.text() == kept and log.omitted_line_count() == omitted
+  expect text_of(log) == kept and log.omitted_line_count() == omitted
 }
 
 test "a limit that's large enough leaves nothing out, however large it is" {
   log = flatten("ab\ncdé\n", u64(1) << each(3..64))
-  expect log.text() == "ab\ncdé\n" and log.omitted_line_count() == 0
+  expect text_of(log) == "ab\ncdé\n" and log.omitted_line_count() == 0
 }
 
 test "what was redrawn or erased doesn't count against the limit" {
-  expect flatten("{"a long progress bar\r".repeat(1000)}{csi}Kok", 3).text() == "ok\n"
+  expect text_of(flatten("{"a long progress bar\r".repeat(1000)}{csi}Kok", 3)) == "ok\n"
 }
 
 test "the gaps that cursor moves leave count against the limit" {
   log = flatten("\n".repeat(1000) + "\t".repeat(1000) + "{csi}Ax".repeat(1000), 20_000)
-  expect log.text() == "{" ".repeat(8999)}x\n{" ".repeat(8998)}x\n"
+  expect text_of(log) == "{" ".repeat(8999)}x\n{" ".repeat(8998)}x\n"
   expect log.line_count() == 2 and log.omitted_line_count() == 998
 }
 

@@ -1,9 +1,6 @@
 // Palette controls, resets, line feeds and erased characters, through both ways of flattening.
 
-import ./helpers { flat }
-
-const esc = "\u{1b}"
-const csi = "\u{1b}["
+import ./helpers { csi, esc, flat }
 
 test "a palette control doesn't take the rest of its line" {
   expect flat("{esc}c{esc}]Rerror: x\nnext\n") == "error: x\nnext\n"

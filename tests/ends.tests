@@ -1,8 +1,8 @@
 // Keeping the beginning and the end of a log.
 
 import /flatlog { BadRange, Log, flatten, flatten_ends }
+import ./helpers { csi }
 
-const csi = "\u{1b}["
 const build = "start\n{csi}31mone\ntwo\nthree\nerror\n"
 
 fn red(line: Str) -> Text { "{csi}0;31m{line}{csi}0m" }

@@ -1,5 +1,9 @@
 import /flatlog { Log, flatten, flatten_ends }
 
+pub const esc = "\u{1b}"
+pub const csi = "\u{1b}["
+pub const no_limit = u64.max_value()
+
 pub fn text_of(log: Log) -> Text { log.terminal_text(0, log.line_count()) }
 
 // Flattens a log both ways, and returns it as it's written for a terminal.

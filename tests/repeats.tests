@@ -1,10 +1,8 @@
 // The control that repeats a character.
 
 import /flatlog { flatten, flatten_ends }
-import ./helpers { flat, text_of }
+import ./helpers { csi, flat, no_limit, text_of }
 
-const csi = "\u{1b}["
-const no_limit = u64.max_value()
 const huge = "99999999999999999999999"
 
 test "a curses bar ends as the terminal showed it" {

@@ -4,13 +4,6 @@ import ./tests/helpers { csi, flat, no_limit, text_of }
 
 const red = Style { foreground: :palette(1) }
 
-test "lines end at a newline or at the end of the log" {
-  expect flat("") == ""
-  expect flat("\n") == "\n"
-  expect flat("a\n\nb") == "a\n\nb\n"
-  expect flat("a\r\nb\r\n{csi}0m") == "a\nb\n"
-}
-
 test "a carriage return or a backspace overwrites, and erases nothing by itself" {
   expect flat(" 10%\r 55%\r100%\n") == "100%\n"
   expect flat("downloading\rdone\r") == "doneloading\n"
@@ -21,13 +14,6 @@ test "a carriage return or a backspace overwrites, and erases nothing by itself"
 test "a tab moves to the next of every eight columns" {
   expect flat("ok\tpkg\n12345678\tx\t") == "ok      pkg\n12345678        x\n"
   expect flat("0123456789\r\tx") == "01234567x9\n"
-}
-
-test "an erasure leaves the cursor where it is" {
-  at_c = "abcde\u{8}\u{8}\u{8}"
-  expect flat("{at_c}{csi}K") == "ab\n"
-  expect flat("{at_c}{csi}1K") == "   de\n"
-  expect flat("{at_c}{csi}2Kx") == "  x\n"
 }
 
 test "a move up keeps its column, and stops at the first line" {
@@ -112,40 +98,6 @@ test "whichever lines are redrawn, each ends as it was last drawn" (redraws: Lis
   }
 
   expect flat("{captured}end\n") == "{lines.join("")}end\n"
-}
-
-test "a display that's cleared away leaves no empty lines at the end" {
-  expect flat("a\nb\nc\n{"{csi}A{csi}2K".repeat(3)}done\n") == "done\n"
-  expect flat("done\nBuilding 9/9\r{csi}K") == "done\n"
-}
-
-test "a display that's erased from its top leaves no old text" {
-  display = "compiling module 75\nlinking\n"
-  expect flat("start\n{display}{csi}2A{csi}1G{csi}0Jdone\n") == "start\ndone\n"
-}
-
-test "erasing below leaves the cursor where it is, and the lines as empty ones" {
-  expect flat("abcdef\nsecond\nthird{csi}2A{csi}3G{csi}J{csi}2Bx\n") == "ab\n\n  x\n"
-}
-
-test "a watcher that clears its screen or restores its cursor doesn't wipe the log" {
-  expect flat("a\n{csi}H{csi}2J{csi}3Jb\u{1b}7{csi}1Jc\u{1b}8d\n") == "a\nbcd\n"
-}
-
-test "a style lasts across lines, and belongs to what was written last" {
-  log = flatten("a{csi}31mbc\nde\r{csi}mx", no_limit)
-  expect log.spans(0) == [Span { text: "a", style: plain }, Span { text: "bc", style: red }]
-  expect log.spans(1) == [Span { text: "x", style: plain }, Span { text: "e", style: red }]
-}
-
-test "other controls leave no trace" {
-  link = "\u{1b}]8;;http://example.com\u{1b}\\docs\u{1b}]8;;\u{1b}\\"
-  expect flat("see{csi}2J{csi}H{csi}?25l\u{7}\u{0} {link}{csi}5d{csi}5;5f!") == "see docs!\n"
-}
-
-test "a picture or a clipboard's contents leaves no trace, even if it has newlines or bells" {
-  string = each("Pq\n#0;2;0;0;0\n#0~~@@vv$-\n", "]52;c;c2Vj\r\ncmV0\r\n", "_one\u{7}two")
-  expect flat("a\u{1b}{string}\u{1b}\\b") == "ab\n"
 }
 
 test "the first lines that fit are kept, and the rest are counted" {

@@ -84,13 +84,14 @@ test "of all the one-byte controls, just six are applied" {
   }
 }
 
-test "of all the control sequences, just twelve are applied" {
-  parameters = each("", "0", "1", "2", "3", "1;1")
+test "of all the control sequences, just thirteen are applied" {
+  parameters = each("", "0", "1", "2", "3", "1;1", "!")
   previous = each("", "x")
   for final in 0x40..=0x7e {
     letter = Char(u8(final))
     sequence = "\u{1b}[{parameters}{letter}"
     is_applied = match letter {
+      _ if parameters == "!" => letter == 'p'
       'm' | 'A'..='G' | 'X' => true
       'b' => previous == "x"
       'J' => parameters is "" | "0"

@@ -31,3 +31,12 @@ test "without seven hexadecimal digits, ESC ] P begins a string" {
   expect flat("a{esc}]{string}{each("\u{7}", "{esc}\\")}b") == "ab\n"
   expect flat("a{esc}]{string}") == "a\n"
 }
+
+test "inserting and deleting characters and lines does nothing" {
+  expect flat("abcdef\r{csi}3P{csi}2@{csi}L{csi}Mx") == "xbcdef\n"
+}
+
+test "a title for screen or tmux, and line drawing, show as letters" {
+  expect flat("{esc}kmake{esc}\\hello") == "makehello\n"
+  expect flat("[{esc}(0a{csi}2bq{csi}3b{esc}(B]") == "[aaaqqqq]\n"
+}

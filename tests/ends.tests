@@ -1,7 +1,7 @@
 // Keeping the beginning and the end of a log.
 
 import /flatlog { BadRange, Log, flatten, flatten_ends }
-import ./helpers { csi }
+import ./helpers { csi, esc }
 
 const build = "start\n{csi}31mone\ntwo\nthree\nerror\n"
 
@@ -29,6 +29,11 @@ test "the end gets what the beginning leaves, and a style from a line that's lef
 
   expect kept(flatten_ends(build, 17, 7))
     == Kept { lines: ["start", red("error")], numbers: [0, 4], before_cut: 1, omitted: 3 }
+}
+
+test "a reset in a line that's left out still turns styling off" {
+  expect kept(flatten_ends("{csi}31mstart\nmid{esc}cdle\nerror\n", 12, 6))
+    == Kept { lines: [red("start"), "error"], numbers: [0, 2], before_cut: 1, omitted: 1 }
 }
 
 test "a log that fits is kept whole, whatever the share" {
@@ -95,6 +100,14 @@ test "gaps, wide characters and empty lines count against the limit" {
     == Kept { lines: ["a", "世   x"], numbers: [0, 3], before_cut: 1, omitted: 2 }
   expect kept(flatten_ends(captured, 9, 2))
     == Kept { lines: ["a"], numbers: [0], before_cut: 1, omitted: 3 }
+}
+
+test "the gap before a line that keeps its column counts against the limit" {
+  captured = "ab\u{c}cd\u{c}ef"
+  expect kept(flatten_ends(captured, 10, 3))
+    == Kept { lines: ["ab", "    ef"], numbers: [0, 2], before_cut: 1, omitted: 1 }
+  expect kept(flatten_ends(captured, 9, 3))
+    == Kept { lines: ["ab"], numbers: [0], before_cut: 1, omitted: 2 }
 }
 
 test "a redraw counts however far up it reaches" {

@@ -49,3 +49,17 @@ test "a display that's erased from its top leaves no old text" {
 test "erasing below leaves the cursor where it is, and the lines as empty ones" {
   expect flat("abcdef\nsecond\nthird{csi}2A{csi}3G{csi}J{csi}2Bx\n") == "ab\n\n  x\n"
 }
+
+test "nothing wraps, so redrawing a line that took two rows erases the one above it" {
+  expect flat("one\nerror\n{"x".repeat(100)}\n{csi}2A{csi}Jdone\n") == "one\ndone\n"
+}
+
+test "erasing below takes repeats that were written since the last such erasure" {
+  captured = "a\n\n{csi}2A{csi}C{csi}J{csi}2E={csi}4b{csi}2F{csi}C"
+  expect flat(captured) == "a\n\n=====\n"
+  expect flat("{captured}{csi}J") == "a\n"
+}
+
+test "erasing characters takes just the wide repeats that it touches" {
+  expect flat("世{csi}4b{csi}4G{csi}4X") == "世      世\n"
+}

@@ -1,7 +1,7 @@
 // The control that repeats a character.
 
 import /flatlog { flatten, flatten_ends }
-import ./helpers { csi, flat, no_limit, text_of }
+import ./helpers { csi, esc, flat, no_limit, text_of }
 
 const huge = "99999999999999999999999"
 
@@ -45,6 +45,10 @@ test "a repeat does nothing after a discarded character" {
 test "a repeat does nothing after a control that's discarded or cut off" {
   control = each("\u{0}", "\u{1b}(B", "{csi}?25l", "{csi}3", "\u{1b}", "\u{1b}]0;title")
   expect flat("a{control}{csi}3b") == "a\n"
+}
+
+test "a repeat does nothing after a reset, a palette control, an erasure or a form feed" {
+  expect flat("a{esc}c{csi}3bb{esc}]R{csi}3bc{csi}X{csi}3bd\u{c}{csi}3be") == "abcd\n    e\n"
 }
 
 test "other controls that end in b are discarded" {

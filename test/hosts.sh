@@ -4,9 +4,16 @@ set -eu
 
 stet build --lib c flatlog.stet -o dist/c
 sed -n '/^```c$/,/^```$/p' README.md | grep -v '^```' > dist/c/readme_example.c
-for program in excerpt test_api test_large test_memory test_tables test_ends test_readme; do
-  cc -O2 -Wall -Wextra -Werror -iquote dist/c hosts/c/$program.c dist/c/libflatlog.a -pthread -o dist/$program
-done
+
+# Usage: compile PROGRAM SOURCES_AND_FLAGS...
+compile() {
+  program=$1
+  shift
+  cc -O2 -Wall -Wextra -Werror -iquote dist/c "$@" dist/c/libflatlog.a -pthread -o "dist/$program"
+}
+
+for name in excerpt test_api test_large test_readme; do compile $name hosts/c/$name.c; done
+for name in test_memory test_tables test_ends; do compile $name hosts/c/$name.c hosts/c/testing.c; done
 
 dist/test_api
 dist/test_large

@@ -1,12 +1,11 @@
 // Checks how much memory each kind of log takes, by flattening it and writing all of it as HTML in a
 // capped heap. These budgets are up to a quarter above what was measured, to notice a log that starts to
 // take more. README.md's tables cover whole kinds of log, and test_tables.c checks those.
-#include "flatlog.h"
+#include "testing.h"
 
-#include <stdio.h>
 #include <string.h>
 
-enum { million = 1000 * 1000, fixed_bytes = 32 * 1000 };
+enum { fixed_bytes = 32 * 1000 };
 
 typedef struct {
   const char *name;
@@ -44,66 +43,48 @@ static const Kind kinds[] = {
     {"a tab before each letter", "\tx", 190},
 };
 
-static uint8_t captured[4 * million];
-static size_t size;
-
-static void add(const char *text, size_t count) {
-  size_t length = strlen(text);
-  for (size_t i = 0; i < count; i++, size += length) memcpy(captured + size, text, length);
-}
-
-static void flatten_and_write(uint64_t max_bytes) {
-  flatlog_Log log;
-  flatlog_flatten((flatlog_Bytes){captured, size}, max_bytes, &log);
-  flatlog_Log_html(&log, 0, flatlog_Log_line_count(&log));
-}
-
-// Says whether what was added fits, and starts a new log.
-static bool fits(const char *name, uint64_t max_bytes, size_t max_memory) {
-  flatlog_Heap heap = {.limit = max_memory};
-  bool has_returned = flatlog_TRY(&heap, flatten_and_write(max_bytes)) == flatlog_RETURNED;
-  if (!has_returned) fprintf(stderr, "%zu bytes of %s don't fit in %zu\n", size, name, max_memory);
-  flatlog_free_heap(&heap);
-  size = 0;
-  return has_returned;
-}
-
 int main(void) {
   bool all_fit = true;
 
   // Lists grow by doubling, so these sizes cover a whole doubling.
   for (const Kind *kind = kinds; kind < kinds + sizeof kinds / sizeof *kinds; kind++) {
     for (size_t wanted = million / 2; wanted <= million; wanted += million / 32) {
+      start_log(kind->name);
       add(kind->repeated, wanted / strlen(kind->repeated));
-      all_fit &= fits(kind->name, UINT64_MAX, fixed_bytes + (size_t)(kind->bytes_per_byte * size));
+      all_fit &= fits(first_lines(UINT64_MAX), fixed_bytes + (size_t)(kind->bytes_per_byte * size));
     }
   }
 
   // Erasing below makes a list of the lines that have text, which has to fit in their budget too.
   for (size_t wanted = million / 2; wanted <= million; wanted += million / 32) {
+    start_log("one-letter lines and an erasure");
     add("x\n", wanted / 2);
     add("\033[J", 1);
-    all_fit &= fits("one-letter lines and an erasure", UINT64_MAX, fixed_bytes + 150 * size);
+    all_fit &= fits(first_lines(UINT64_MAX), fixed_bytes + 150 * size);
   }
 
   // Erasures don't pile up, even with no text between them.
+  start_log("erasures of the same characters");
   add("downloading", 1);
   add("\033[2G\033[X\033[5G\033[2X", 200 * 1000);
-  all_fit &= fits("erasures of the same characters", UINT64_MAX, fixed_bytes);
+  all_fit &= fits(first_lines(UINT64_MAX), fixed_bytes);
 
   // This asks for 400 MB of gaps by moving right.
+  start_log("moving right");
   add("\033[999Cx\n", 400 * 1000);
-  all_fit &= fits("moving right", 2 * million, 70 * million);
+  all_fit &= fits(first_lines(2 * million), 70 * million);
 
   // This asks for 80 GB of gaps, and those past the limit are never made.
+  start_log("climbing");
   add("\n", 100 * 1000);
   add("\t", 100 * 1000);
   add("\033[Ax\b", 100 * 1000);
-  all_fit &= fits("climbing", 2 * million, 22 * million);
+  all_fit &= fits(first_lines(2 * million), 22 * million);
 
   // This asks for a terabyte of repeats, and for as wide a gap on the line above.
+  start_log("a huge repeat");
   add("ok\n\nx\033[999999999999b\033[Ay", 1);
-  all_fit &= fits("a huge repeat", 2 * million, fixed_bytes);
+  all_fit &= fits(first_lines(2 * million), fixed_bytes);
 
   return all_fit ? 0 : 1;
 }

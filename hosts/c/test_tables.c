@@ -2,7 +2,7 @@
 // written as HTML in the heap that's given for it. The figures are read from README.md itself.
 //
 //     test_tables [DRAWS_FOR_EACH_FIGURE]
-#include "flatlog.h"
+#include "testing.h"
 
 #include <assert.h>
 #include <stdio.h>
@@ -12,7 +12,7 @@
 #define COUNT(array) (sizeof(array) / sizeof *(array))
 #define PICK(array) (array)[below(COUNT(array))]
 
-enum { million = 1000 * 1000, capacity = 200 * million, screen_lines = 1250 };
+enum { screen_lines = 1250 };
 
 typedef enum { unstyled, colored_word, any_colors, any_styles } Styling;
 
@@ -58,19 +58,11 @@ static size_t below(size_t end) {
   return (state >> 33) % end;
 }
 
-static uint8_t *captured;
-static size_t size;
-
-static void add(const char *text) {
-  assert(size + strlen(text) <= capacity);
-  while (*text) captured[size++] = *text++;
-}
-
 // A style that lasts takes no more of the log's bytes, but is written out for every span.
-static void start_log(const Kind *kind) {
-  size = 0;
-  if (kind->styling == any_colors) add("\033[1;31;44m");
-  if (kind->styling == any_styles) add("\033[1;2;3;4;7;9m");
+static void start_log_of(const Kind *kind) {
+  start_log(kind->row);
+  if (kind->styling == any_colors) add("\033[1;31;44m", 1);
+  if (kind->styling == any_styles) add("\033[1;2;3;4;7;9m", 1);
 }
 
 // Adds a line of at least `length` bytes, not counting its escapes.
@@ -86,29 +78,28 @@ static void draw_line(const Kind *kind, size_t length) {
 
   for (size_t at = 0, text_bytes = 1; text_bytes < length; at++) {
     bool is_tab = at % 2 == tab_parity && at / 2 < tabs;
-    if (kind->styling == colored_word && at == word_at) add(PICK(colors));
-    if (kind->styling == any_colors && length > 2) add(at % 2 ? "\033[31m" : "\033[32m");
-    if (kind->styling == any_styles && at / 2 >= tabs) add(at % 2 ? "\033[3m" : "\033[23m");
-    add(is_tab ? tab : letter);
-    if (kind->styling == colored_word && at == word_at) add("\033[m");
+    if (kind->styling == colored_word && at == word_at) add(PICK(colors), 1);
+    if (kind->styling == any_colors && length > 2) add(at % 2 ? "\033[31m" : "\033[32m", 1);
+    if (kind->styling == any_styles && at / 2 >= tabs) add(at % 2 ? "\033[3m" : "\033[23m", 1);
+    add(is_tab ? tab : letter, 1);
+    if (kind->styling == colored_word && at == word_at) add("\033[m", 1);
     text_bytes += is_tab ? 1 : strlen(letter);
   }
 
-  add("\n");
+  add("\n", 1);
 }
 
 // Adds lines that average `length` bytes or more, about `wanted` bytes in all. Returns the size of 1,250.
 static size_t draw_stretch(const Kind *kind, size_t length, size_t wanted) {
   size_t start = size, line_count = below(4) ? 1 : 2 << below(3);
   draw_line(kind, (length - 1) * line_count + 1);
-  for (size_t i = 1; i < line_count; i++) add("\n");
+  add("\n", line_count - 1);
 
   // A list wastes the most when it has just doubled.
   size_t period = size - start, copies = 1;
   while (copies * line_count * length * 2 < wanted) copies *= 2;
   copies += below(2) ? 1 : below(copies);
-  assert(start + copies * period <= capacity);
-  for (size_t i = 1; i < copies; i++, size += period) memcpy(captured + size, captured + start, period);
+  add_bytes(captured + start, period, copies - 1);
   return screen_lines * period / line_count;
 }
 
@@ -118,34 +109,16 @@ static size_t draw_length(size_t least) {
   return least + below(PICK(spreads));
 }
 
-static void flatten_and_write(bool keeps_ends, uint64_t limit, uint64_t share) {
-  flatlog_Log log;
-  if (keeps_ends) {
-    flatlog_flatten_ends((flatlog_Bytes){captured, size}, limit, share, &log);
-  } else {
-    flatlog_flatten((flatlog_Bytes){captured, size}, limit, &log);
-  }
-
-  flatlog_Log_html(&log, 0, flatlog_Log_line_count(&log));
-}
-
-static bool fits(bool keeps_ends, uint64_t limit, uint64_t share, size_t max_memory) {
-  flatlog_Heap heap = {.limit = max_memory};
-  bool has_returned = flatlog_TRY(&heap, flatten_and_write(keeps_ends, limit, share)) == flatlog_RETURNED;
-  flatlog_free_heap(&heap);
-  return has_returned;
-}
-
 // Sizes go by the figure, so that each kind's largest logs need far more than the fixed allowance.
 static bool whole_log_fits(const Kind *kind, size_t least, size_t figure) {
-  start_log(kind);
+  start_log_of(kind);
   size_t wanted = (20 * million / figure) >> below(10);
   for (size_t left = below(4) ? 1 : 3; left > 0; left--) draw_stretch(kind, draw_length(least), wanted);
-  return fits(false, UINT64_MAX, 0, 32 * 1000 + figure * size);
+  return fits(first_lines(UINT64_MAX), 32 * 1000 + figure * size);
 }
 
 static bool ends_fit(const Kind *kind, size_t least, size_t figure) {
-  start_log(kind);
+  start_log_of(kind);
   size_t limit = (20 * million + below(20 * million)) / figure, screen_bytes = 0;
 
   // What lines of one length free may be of no use to those of another, so some logs' lines shorten.
@@ -155,14 +128,11 @@ static bool ends_fit(const Kind *kind, size_t least, size_t figure) {
     if (bytes > screen_bytes) screen_bytes = bytes;
   }
 
-  return fits(true, limit, limit * below(3) / 2, 3 * million + figure * (limit + screen_bytes));
+  return fits(both_ends(limit, limit * below(3) / 2), 3 * million + figure * (limit + screen_bytes));
 }
 
 int main(int argc, char **argv) {
   size_t draw_count = argc > 1 ? strtoul(argv[1], NULL, 10) : 30;
-  captured = malloc(capacity);
-  assert(captured);
-
   bool all_fit = true;
   for (size_t table = 0; table < 2; table++) {
     for (const Kind *kind = kinds; kind < kinds + COUNT(kinds); kind++) {
@@ -180,6 +150,5 @@ int main(int argc, char **argv) {
     }
   }
 
-  free(captured);
   return all_fit ? 0 : 1;
 }

@@ -12,8 +12,10 @@ compile() {
   cc -O2 -Wall -Wextra -Werror -iquote dist/c "$@" dist/c/libflatlog.a -pthread -o "dist/$program"
 }
 
-for name in excerpt test_api test_large test_readme; do compile $name hosts/c/$name.c; done
-for name in test_memory test_tables test_ends; do compile $name hosts/c/$name.c hosts/c/testing.c; done
+for name in excerpt test_api test_readme; do compile $name hosts/c/$name.c; done
+for name in test_large test_memory test_tables test_ends; do
+  compile $name hosts/c/$name.c hosts/c/testing.c
+done
 
 dist/test_api
 dist/test_large

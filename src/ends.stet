@@ -1,8 +1,8 @@
 // Chooses the beginning and the end of a log. It's given each row in turn, and holds only those
 // that would be kept if the log ended there.
 
+import ./finished_row { FinishedRow }
 import ./line { Line }
-import ./row { FinishedRow }
 
 // No row becomes a line until the log is over. Filling the gaps of one that isn't kept after all
 // could take far more time and memory than reading the log does.

@@ -67,13 +67,6 @@ test "a line needs room for its bytes, its gaps and its end" {
   expect room_after(Row {}, 0) is none
 }
 
-test "a row is measured without filling its gaps" {
-  var covered = ColumnSet()
-  finished = row_of([(3, "é"), (1000, "世界"), (1003, "x")]).finish(edit covered)
-  expect finished.size == 1007 and finished.strokes.sum(stroke => stroke.text.text.size) == 6
-  expect finished.into_line().spans.map(span => span.text) == ["   é{" ".repeat(996)}世 x"]
-}
-
 fn Row.put_copies(edit self, column: Size, char: SpacingChar, count: Size) -> Size {
   var covered = ColumnSet()
   @repeat(column, char, count, plain, edit covered)

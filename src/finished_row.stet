@@ -28,8 +28,7 @@ pub fn FinishedRow.new(take strokes: List<Stroke>) -> FinishedRow {
   for at, stroke in strokes {
     invariant size == line_size(strokes[..at]) and column == end_column(strokes[..at])
 
-    text_size = i128(stroke.text.text.size) * stroke.copy_count()
-    size = Size.of(size + stroke.gap_after(column) + text_size)
+    size = Size.of(size + stroke.gap_after(column) + stroke.spelled_size())
       else panic("no log is long enough for a line of 2^56 bytes")
     column = stroke.columns.end
   }
@@ -52,8 +51,7 @@ pub fn FinishedRow.into_line(take self) -> Line {
     gap = stroke.gap_after(column)
     if gap > 0 { line.add(Printable.spaces(gap), plain) }
     column = stroke.columns.end
-    style = stroke.style
-    line.add(stroke.spelled_out(), style)
+    stroke.spell_out(edit line)
   }
 
   line

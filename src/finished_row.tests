@@ -8,6 +8,6 @@ test "a row is measured without filling its gaps" {
   }
 
   finished = row.finish(edit covered)
-  expect finished.size == 1007 and finished.strokes.sum(stroke => stroke.text.text.size) == 6
+  expect finished.size == 1007 and finished.strokes.sum(stroke => stroke.stored_size()) == 6
   expect finished.into_line().spans.map(span => span.text) == ["   é{" ".repeat(996)}世 x"]
 }

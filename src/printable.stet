@@ -30,8 +30,12 @@ pub fn Printable.of(bytes: [u8]) -> Printable {
 
 pub fn Printable.spaces(count: Size) -> Printable { Printable { text: " ".repeat(count) } }
 
-pub fn Printable.repeated(self, count: Size) -> Printable {
-  Printable { text: @text.repeat(count) }
+pub fn Printable.copies(char: SpacingChar, count: Size) -> Printable {
+  claim result.text.size == char.utf8_size() * count
+
+  var one = Printable {}
+  one.add_unless_control(char)
+  Printable { text: one.text.repeat(count) }
 }
 
 pub fn Printable.add(edit self, more: Printable) { @text.add(more.text) }

@@ -10,7 +10,7 @@ import ./finished_row { FinishedRow }
 import ./line { Line }
 import ./printable { Printable, SpacingChar }
 import ./stroke { Stroke }
-import ./style { Style, plain }
+import ./style { Style }
 
 // About what a stroke takes in memory besides its text. For a spinner, that's nearly all of it.
 const stroke_bytes = 72
@@ -22,7 +22,13 @@ const slack_bytes = 1024
 // Where repeats stop, so that no count can overflow a column or a line's size in bytes.
 pub const repeat_stop = 1 << 53
 
-pub type Row { strokes: List<Stroke> = [], bytes_until_settling: i128 = slack_bytes }
+pub type Row {
+  // Later strokes cover earlier ones. The row's newest character ends the last stroke, as text, so
+  // that `add_marks` can join an accent to it. The last is a blank only if that character was
+  // erased. To keep it so, add strokes only by `push` or `push_under_newest`.
+  strokes: List<Stroke> = [],
+  bytes_until_settling: i128 = slack_bytes,
+}
 
 pub fn Row.new() -> Row { Row {} }
 
@@ -46,7 +52,10 @@ pub fn Row.write(
   end = right_of(column, text.width())
   if end == column { return end }
 
-  @push(Stroke { columns: Columns { start: column, end }, text, style }, edit covered)
+  @push(
+    Stroke { columns: Columns { start: column, end }, content: :text(text, style) },
+    edit covered,
+  )
   end
 }
 
@@ -66,34 +75,28 @@ pub fn Row.repeat(
   // The cursor may now be too far right for flags, and it can take that column to any other row.
   covered = ColumnSet.of_ranges()
 
-  text = Printable.of("{char}")
   end = column + copy_count * width
   run = Columns { start: column, end: end - width }
   if copy_count > 1 {
-    @push(Stroke { columns: run, text, style, period: u8(width) }, edit covered)
+    @push(Stroke { columns: run, content: :run(char, style) }, edit covered)
   }
 
-  // The last copy is ordinary text, since an accent may join it.
-  @push(Stroke { columns: Columns { start: run.end, end }, text, style }, edit covered)
+  // The last copy is the newest character, so it has to be text.
+  text = Printable.of("{char}")
+  @push(
+    Stroke { columns: Columns { start: run.end, end }, content: :text(text, style) },
+    edit covered,
+  )
   end
-}
-
-// It's inline for the same reason as `Screen.run`.
-inline fn Row.push(edit self, take stroke: Stroke, edit covered: ColumnSet) {
-  // Settling reorders the strokes, so it comes first: `add_marks` needs the newest to be last.
-  if @bytes_until_settling < 0 { @settle(edit covered) }
-  @bytes_until_settling -= stroke_bytes + stroke.text.text.size
-  if @strokes.is_empty() { @strokes.reserve_exact(1) }  // Most rows never get a second.
-  @strokes.push(stroke)
 }
 
 // An accent can be parted from its letter by a control, as when grep highlights just the letter.
 fn Row.add_marks(edit self, column: Size, marks: Printable) {
   edit last = @strokes.last() else return
-  if last.columns.end != column or last.is_blank() { return }
-
-  last.text.add(marks)
-  @bytes_until_settling -= marks.text.size
+  if last.columns.end == column and edit last.content is :text(text, _) {
+    text.add(marks)
+    @bytes_until_settling -= marks.text.size
+  }
 }
 
 pub fn Row.erase_all_but(edit self, spared: Columns) {
@@ -105,20 +108,40 @@ pub fn Row.erase_all_but(edit self, spared: Columns) {
 pub fn Row.erase(edit self, columns: Columns, edit covered: ColumnSet) {
   claim if (old self).is_new() { @is_new() }
 
-  touched = (@strokes.last() else return).columns.overlap(columns)
+  if @is_new() { return }
 
   // A blank may be too wide for flags.
   covered = ColumnSet.of_ranges()
+  @push_under_newest(Stroke { columns, content: :blank }, edit covered)
+}
 
-  // The newest character goes back on top unless it's erased, since an accent may still join it.
+// Adds a stroke on top of the others. It's inline for the same reason as `Screen.run`.
+inline fn Row.push(edit self, take stroke: Stroke, edit covered: ColumnSet) {
+  // Settling reorders the strokes, so it has to come first.
+  if @bytes_until_settling < 0 { @settle(edit covered) }
+  @bytes_until_settling -= stroke_bytes + stroke.stored_size()
+  if @strokes.is_empty() { @strokes.reserve_exact(1) }  // Most rows never get a second.
+  @strokes.push(stroke)
+}
+
+// Adds a stroke that has no character of its own, and leaves the newest one last unless the stroke
+// covers it.
+inline fn Row.push_under_newest(edit self, take stroke: Stroke, edit covered: ColumnSet) {
+  require not @is_new()
+
+  last = @strokes[@strokes.size - 1]
+  touched = last.columns.overlap(stroke.columns)
   newest = if touched.start < touched.end {
-    @strokes[@strokes.size - 1].tail_from(columns.end)
+    last.tail_from(stroke.columns.end)
   } else {
     @strokes.pop()
   }
 
-  @push(Stroke { columns, text: Printable(), style: plain }, edit covered)
-  if newest is some(stroke) { @strokes.push(stroke) }
+  @push(stroke, edit covered)
+
+  // `push` would count the text as newly written. If it's long, every other erasure would then
+  // settle the whole row.
+  if newest is some(kept) { @strokes.push(kept) }
 }
 
 // Drops all that no longer shows. That leaves strokes that don't overlap, from left to right.
@@ -135,7 +158,7 @@ fn Row.settle(edit self, edit covered: ColumnSet) {
     columns = stroke.columns
     spared = spared.overlap(stroke.spared)
     unerased = columns.overlap(spared)
-    if not stroke.is_blank() and covered.first_gap(unerased) is some(gap) {
+    if stroke.content is not :blank and covered.first_gap(unerased) is some(gap) {
       if gap == columns {
         visible.push(Stroke { ..stroke, spared: all_columns })
       } else {
@@ -149,9 +172,7 @@ fn Row.settle(edit self, edit covered: ColumnSet) {
   covered.clear()
   visible.sort_by(stroke => stroke.columns.start)
   @bytes_until_settling = slack_bytes
-  for stroke in visible {
-    @bytes_until_settling += stroke_bytes + stroke.text.text.size
-  }
+  for stroke in visible { @bytes_until_settling += stroke_bytes + stroke.stored_size() }
 
   @strokes = visible
 }
@@ -170,6 +191,12 @@ pub fn Row.finish(take self, edit covered: ColumnSet) -> FinishedRow {
 pub fn Row.into_line(take self, edit room: Size, edit covered: ColumnSet) -> Line? {
   claim if result is some(line) { room == old room - line.size() } else { room == old room }
   claim if (old self).is_new() and result is some(line) { line.spans.is_empty() }
+
+  // Finishing a new row gives the same line, but makes a log of empty lines much slower.
+  if @is_new() {
+    room = try Size.of(room - 1)
+    return Line()
+  }
 
   finished = @finish(edit covered)
   room = try Size.of(room - finished.size)

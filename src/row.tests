@@ -1,4 +1,5 @@
 import ./line { Span }
+import ./style { plain }
 
 const bold = Style { is_bold: true }
 
@@ -106,14 +107,17 @@ test "redraws don't pile up" {
   for _ in 0..5000 {
     row.put(5, "e")
     row.put(6, "\u{301}")
-    expect row.strokes.size < 300 and row.strokes.last()?.text.text == "e\u{301}"
+    expect row.strokes.size < 300
+      and row.strokes.last()?.content == :text(Printable.of("e\u{301}"), plain)
   }
 
   expect text_of(row) == "wait e\u{301}!"
 }
 
-// A stroke is two ranges, a text and a style, which take 72 bytes besides the text's own.
-fn Row.held_bytes(self) -> Int { @strokes.sum(stroke => 72 + stroke.text.text.size) }
+// Text, a run and a blank each take 72 bytes in the row's list. Only text holds more besides.
+fn Row.held_bytes(self) -> Int {
+  @strokes.sum(stroke => if stroke.content is :text(text, _) { 72 + text.text.size } else { 72 })
+}
 
 data Write { column: u8, letter_count: u8, accent_count: u8 }
 type Frame = List<Write> where it.size <= 8

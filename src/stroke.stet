@@ -1,40 +1,84 @@
 // What one command put on a row, and which parts of it still show.
 
 import unicode
-import ./columns { ColumnSet, Columns, all_columns, right_of }
-import ./printable { Printable }
+import ./columns { ColumnSet, Columns, all_columns, no_columns, right_of }
+import ./line { Line }
+import ./printable { Printable, SpacingChar }
 import ./style { Style }
+
+pub type Content =
+  | text(Printable, Style)
+  // As many copies of one character as fill the stroke's columns.
+  | run(SpacingChar, Style)
+  // It covers what was in its columns, and shows nothing.
+  | blank
 
 pub data Stroke {
   columns: Columns,
-  // If this is empty, the stroke is a blank: it covers its columns, and shows nothing.
-  text: Printable,
-  style: Style,
-  // If this isn't 0, the stroke is a run: its text is one character of this width, which stands for
-  // as many copies as fill the columns.
-  period: u8 = 0,
+  content: Content,
   // What was spared by the erasures between this stroke and the next. They apply to all the earlier
   // strokes too.
   spared: Columns = all_columns,
 }
 
-pub fn Stroke.is_blank(self) -> Bool { @text.text.is_empty() }
+// The bytes of text that the stroke keeps in memory.
+pub fn Stroke.stored_size(self) -> Size {
+  match @content {
+    :text(text, _) => text.text.size
+    :run(_, _) | :blank => 0
+  }
+}
+
+// The bytes of text that it adds to a line.
+pub fn Stroke.spelled_size(self) -> Int {
+  match @content {
+    :text(text, _) => text.text.size
+    :run(char, _) => char.utf8_size() * copy_count(char, @columns)
+    :blank => 0
+  }
+}
+
+pub fn Stroke.spell_out(take self, edit line: Line) {
+  claim line.size() == (old line).size() + (old self).spelled_size()
+
+  match take @content {
+    :text(text, style) => line.add(text, style)
+    :run(char, style) => line.add(Printable.copies(char, copy_count(char, @columns)), style)
+    :blank => {}
+  }
+}
+
+fn copy_count(char: SpacingChar, columns: Columns) -> Size {
+  max(columns.end - columns.start, 0) / unicode.char_width(char)
+}
+
+pub fn Stroke.gap_after(self, column: Size) -> Size {
+  Size.of(@columns.start - column) else panic("settled strokes don't overlap")
+}
 
 // Keeps the characters that are wholly `within` some columns, and not covered.
 pub fn Stroke.visible_parts(self, within: Columns, covered: ColumnSet) -> List<Stroke> {
-  if @period == 0 { @visible_text(within, covered) } else { @visible_runs(within, covered) }
+  match @content {
+    :text(text, style) => @visible_text(text, style, within, covered)
+    :run(char, _) => @visible_runs(char, within, covered)
+    :blank => []
+  }
 }
 
-fn Stroke.visible_runs(self, within: Columns, covered: ColumnSet) -> List<Stroke> {
-  require @period > 0
-
+fn Stroke.visible_runs(
+  self,
+  char: SpacingChar,
+  within: Columns,
+  covered: ColumnSet,
+) -> List<Stroke> {
+  width = unicode.char_width(char)
   var parts = List<Stroke>(), rest = within
   while covered.first_gap(rest) is some(gap) {
     decreases rest.end - rest.start
 
     // Either edge of the gap may cut a wide character in half.
-    start = gap.start + (@columns.start - gap.start).floor_mod(@period)
-    end = gap.end - (gap.end - @columns.start).floor_mod(@period)
+    start = gap.start + (@columns.start - gap.start).floor_mod(width)
+    end = gap.end - (gap.end - @columns.start).floor_mod(width)
     if start < end {
       parts.push(Stroke { ..self, columns: Columns { start, end }, spared: all_columns })
     }
@@ -45,30 +89,42 @@ fn Stroke.visible_runs(self, within: Columns, covered: ColumnSet) -> List<Stroke
   parts
 }
 
-fn Stroke.visible_text(self, within: Columns, covered: ColumnSet) -> List<Stroke> {
-  var parts = List<Stroke>(), column = @columns.start, is_showing = false
+fn Stroke.visible_text(
+  self,
+  text: Printable,
+  style: Style,
+  within: Columns,
+  covered: ColumnSet,
+) -> List<Stroke> {
+  var parts = List<Stroke>(), column = @columns.start
   var gap = covered.first_gap(within) else return parts
-  for char in @text.text.chars {
+  var part = Printable(), part_columns = no_columns
+  for char in text.text.chars {
     columns = Columns { start: column, end: right_of(column, unicode.char_width(char)) }
     column = columns.end
 
     // A mark has no width, and goes the same way as the character before it.
-    if columns.end > columns.start {
-      if columns.start >= gap.end {
-        gap = covered.first_gap(Columns { ..within, start: columns.start }) else break
-      }
-
-      was_showing = is_showing
-      is_showing = gap.contains(columns)
-      if is_showing and not was_showing {
-        parts.push(Stroke { columns, text: Printable(), style: @style })
-      }
+    if columns.end == columns.start {
+      if not part.text.is_empty() { part.add_unless_control(char) }
+      continue
     }
 
-    if is_showing and edit parts.last() is some(part) {
-      part.text.add_unless_control(char)
-      part.columns.end = columns.end
+    if columns.start >= gap.end {
+      gap = covered.first_gap(Columns { ..within, start: columns.start }) else break
     }
+
+    if gap.contains(columns) {
+      if part.text.is_empty() { part_columns.start = columns.start }
+      part_columns.end = columns.end
+      part.add_unless_control(char)
+    } else if not part.text.is_empty() {
+      parts.push(Stroke { columns: part_columns, content: :text(part, style) })
+      part = Printable()
+    }
+  }
+
+  if not part.text.is_empty() {
+    parts.push(Stroke { columns: part_columns, content: :text(part, style) })
   }
 
   parts
@@ -78,20 +134,6 @@ fn Stroke.visible_text(self, within: Columns, covered: ColumnSet) -> List<Stroke
 // would make each erasure in a long line read that line again.
 pub fn Stroke.tail_from(self, column: Size) -> Stroke? {
   within = Columns { ..@columns, start: max(column, @columns.end - 2) }
-  var parts = @visible_text(within, ColumnSet())
+  var parts = @visible_parts(within, ColumnSet())
   Stroke { ..try parts.pop(), spared: @spared }
-}
-
-pub spec fn Stroke.spelled_size(self) -> Int { @text.text.size * @copy_count() }
-
-pub fn Stroke.copy_count(self) -> Size {
-  if @period == 0 { 1 } else { max(@columns.end - @columns.start, 0) / @period }
-}
-
-pub fn Stroke.spelled_out(take self) -> Printable {
-  if @period == 0 { take @text } else { @text.repeated(@copy_count()) }
-}
-
-pub fn Stroke.gap_after(self, column: Size) -> Size {
-  Size.of(@columns.start - column) else panic("settled strokes don't overlap")
 }

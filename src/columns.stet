@@ -24,11 +24,17 @@ pub fn Columns.overlap(self, other: Columns) -> Columns {
 
 // A set that's made to be reused. Its two forms give the same answers. A flag a column is faster
 // for ordinary text with gaps, but ranges cost the same however wide or far right they are.
+// `Screen.needs_ranges` chooses between them.
 pub type ColumnSet = flags(Flags) | ranges(Ranges)
 
 pub fn ColumnSet.new() -> ColumnSet { :flags(Flags {}) }
 
 pub fn ColumnSet.of_ranges() -> ColumnSet { :ranges(Ranges {}) }
+
+// Changes the form of a set that's empty.
+pub fn ColumnSet.use_ranges(edit self) {
+  if self is :flags(_) { self = ColumnSet.of_ranges() }
+}
 
 pub fn ColumnSet.add(edit self, columns: Columns) {
   match edit self {

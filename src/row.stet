@@ -72,9 +72,6 @@ pub fn Row.repeat(
   copy_count = min(count, (repeat_stop - column) / width)
   if copy_count <= 0 { return column }
 
-  // The cursor may now be too far right for flags, and it can take that column to any other row.
-  covered = ColumnSet.of_ranges()
-
   end = column + copy_count * width
   run = Columns { start: column, end: end - width }
   if copy_count > 1 {
@@ -108,11 +105,9 @@ pub fn Row.erase_all_but(edit self, spared: Columns) {
 pub fn Row.erase(edit self, columns: Columns, edit covered: ColumnSet) {
   claim if (old self).is_new() { @is_new() }
 
-  if @is_new() { return }
-
-  // A blank may be too wide for flags.
-  covered = ColumnSet.of_ranges()
-  @push_under_newest(Stroke { columns, content: :blank }, edit covered)
+  if not @is_new() {
+    @push_under_newest(Stroke { columns, content: :blank }, edit covered)
+  }
 }
 
 // Adds a stroke on top of the others. It's inline for the same reason as `Screen.run`.

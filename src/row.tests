@@ -69,7 +69,7 @@ test "a line needs room for its bytes, its gaps and its end" {
 }
 
 fn Row.put_copies(edit self, column: Size, char: SpacingChar, count: Size) -> Size {
-  var covered = ColumnSet()
+  var covered = ColumnSet.of_ranges()
   @repeat(column, char, count, plain, edit covered)
 }
 

@@ -15,6 +15,9 @@ const tab_width = 8
 // with spaces. Text, repeats and tabs carry on past it.
 const right_stop = 999
 
+// A line may begin this many columns in before a flag for each of them costs too much.
+const max_indent_for_flags = 999
+
 pub type Screen {
   // The last is the lowest that the cursor has been on.
   rows: List<Row> = [Row()],
@@ -26,7 +29,8 @@ pub type Screen {
   // rest are listed at the next such erasure, and a log without one pays nothing.
   written: Heap<Size> = Heap(),
   listed_count: Size = 0,
-  // Scratch space for the rows.
+  // Every row borrows this to settle, and leaves it empty. But its form lasts: it has flags until a
+  // command `needs_ranges`, and ranges for the rest of the log.
   covered: ColumnSet = ColumnSet(),
 } where row < rows.size
   claim is_heap(@written.items(), is_below)
@@ -136,6 +140,8 @@ inline fn Screen.run(edit self, take command: Command) {
       and if end <= 1 << 53 { @column == end } else { @column <= max(old @column, 1 << 53) }
   }
 
+  if @needs_ranges(command) { @covered.use_ranges() }
+
   match take command {
     :print(text) => @print(text)
     :repeat(char, count) => @repeat(char, count)
@@ -145,12 +151,7 @@ inline fn Screen.run(edit self, take command: Command) {
       @column = 0
       @feed_line()
     }
-    :line_feed => {
-      // The column can now grow with every line of the log, and a flag for each would fill the
-      // heap.
-      if @column > right_stop { @covered = ColumnSet.of_ranges() }
-      @feed_line()
-    }
+    :line_feed => @feed_line()
     :carriage_return => @column = 0
     :backspace => @column = max(@column - 1, 0)
     :tab => @column = right_of(@column, tab_width - @column % tab_width)
@@ -171,6 +172,23 @@ inline fn Screen.run(edit self, take command: Command) {
       @clear_rows_below()
     }
     :discard => {}
+  }
+}
+
+// Whether a command can reach or cover far more columns than the bytes of the rows on the screen
+// pay for. A flag for each would then break the rules on time and memory (7, 9 and 12 in NOTES.md).
+// There's no going back to flags, since the cursor can take such a column to any other row.
+inline fn Screen.needs_ranges(self, command: Command) -> Bool {
+  // There's no `else`, so that each new command has to be decided here.
+  match command {
+    :repeat(_, _) => true
+    // A new row has nothing to erase, and so gets no blank.
+    :erase_columns(_) => not @rows[@row].is_new()
+    // The column can grow with every line of the log, including those that have scrolled off.
+    :line_feed => @column > max_indent_for_flags
+    :print(_) | :set_style(_) | :newline | :carriage_return | :backspace | :tab => false
+    :up(_) | :up_to_line_start(_) | :down(_) | :down_to_line_start(_) => false
+    :left(_) | :right(_) | :to_column(_) | :erase(_) | :erase_below | :discard => false
   }
 }
 
@@ -221,30 +239,27 @@ fn spared_by(erasure: Erasure, cursor: Size) -> Columns {
   }
 }
 
-// Returns the rows that are lines of the log, and the scratch space to finish them with.
+// Returns the rows that are lines of the log, and the set to finish them with.
 fn Screen.into_rows(take self) -> (List<Row>, ColumnSet) {
-  Screen { rows, row: cursor_row, covered, .. } = take self
-  var rows_left = rows, scratch = covered
+  var rows = take @rows, covered = take @covered
 
   // Empty rows from the cursor down are where the prompt would go, and aren't part of the log.
-  while rows_left.size > cursor_row and rows_left[rows_left.size - 1].is_empty(edit scratch) {
-    rows_left.pop()
-  }
+  while rows.size > @row and rows[rows.size - 1].is_empty(edit covered) { rows.pop() }
 
-  (rows_left, scratch)
+  (rows, covered)
 }
 
 // Returns the first lines that fit in `max_bytes`, and the number of lines after those.
 pub fn Screen.into_lines(take self, max_bytes: Size) -> (List<Line>, Size) {
   claim result.0.sum(line => line.size()) <= max_bytes
 
-  var (rows, scratch) = @into_rows()
+  var (rows, covered) = @into_rows()
   line_count = rows.size
   var lines = List<Line>(), room = max_bytes
   for row in take rows {
     invariant lines.sum(line => line.size()) == max_bytes - room
 
-    line = row.into_line(edit room, edit scratch) else break
+    line = row.into_line(edit room, edit covered) else break
     lines.push(line)
   }
 
@@ -254,6 +269,6 @@ pub fn Screen.into_lines(take self, max_bytes: Size) -> (List<Line>, Size) {
 
 // Gives `ends` each of the log's lines that's on the screen.
 pub fn Screen.finish(take self, edit ends: Ends) {
-  var (rows, scratch) = @into_rows()
-  for row in take rows { ends.add(row.finish(edit scratch)) }
+  var (rows, covered) = @into_rows()
+  for row in take rows { ends.add(row.finish(edit covered)) }
 }

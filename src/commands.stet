@@ -106,8 +106,10 @@ pub inline fn first_command(input: [u8], previous: [u8] = "") -> (Command, Int) 
     result.0 is :line_feed or is_closed_string(input, result.1)
   }
 
-  text_size = input.find_in_or_end(controls)
-  if text_size > 0 { return (:print(Printable.of(input[..text_size])), text_size) }
+  if input[0] >= ' ' {
+    text_size = input.find_in_or_end(controls)
+    return (:print(Printable.of(input[..text_size])), text_size)
+  }
 
   match input[0] {
     '\n' => (:newline, 1)

@@ -33,6 +33,23 @@ pub type Command =
   | erase_below
   | discard
 
+// Reads a log's commands in turn. It remembers the last one's bytes, since a repeat takes its
+// character from those.
+pub type CommandReader { output: [u8], previous_at: Size = 0, at: Size = 0 }
+  where previous_at <= at <= output.size
+
+pub fn CommandReader.new(output: [u8]) -> CommandReader { CommandReader { output } }
+
+pub fn CommandReader.is_done(self) -> Bool { @at >= @output.size }
+
+pub inline fn CommandReader.next(edit self) -> Command {
+  require not @is_done()
+
+  (command, size) = first_command(@output[@at..], @output[@previous_at..@at])
+  (@previous_at, @at) = (@at, @at + size)
+  command
+}
+
 const bell: u8 = 0x07
 
 const controls = ascii_set_where(byte => byte < ' ')
@@ -87,7 +104,7 @@ spec fn is_closed_string(input: [u8], size: Int) -> Bool {
 
 // Returns the first command in `input`, and the number of bytes that it takes up. `previous` is the
 // bytes of the command before, if any. It's inline for the same reason as `Screen.run`.
-pub inline fn first_command(input: [u8], previous: [u8] = "") -> (Command, Int) {
+inline fn first_command(input: [u8], previous: [u8] = "") -> (Command, Int) {
   require input.size > 0
   claim 1 <= result.1 <= input.size
 

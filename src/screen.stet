@@ -2,7 +2,7 @@
 
 import unicode
 import ./columns { ColumnSet, Columns, all_columns, no_columns, right_of }
-import ./commands { Command, Erasure, first_command }
+import ./commands { Command, CommandReader, Erasure }
 import ./ends { Ends }
 import ./line { Line }
 import ./printable { Printable, SpacingChar }
@@ -40,12 +40,8 @@ pub type Screen {
 
 // Returns the screen as it is once all of the output has been sent to it.
 pub fn Screen.after(output: [u8]) -> Screen {
-  var screen = Screen {}, previous_at = 0, at = 0
-  while at < output.size {
-    (command, size) = first_command(output[at..], output[previous_at..at])
-    screen.run(command)
-    (previous_at, at) = (at, at + size)
-  }
+  var screen = Screen {}, reader = CommandReader(output)
+  while not reader.is_done() { screen.run(reader.next()) }
 
   screen
 }
@@ -55,13 +51,12 @@ pub fn Screen.after(output: [u8]) -> Screen {
 pub fn Screen.after_scrolling(output: [u8], reach: u16, edit ends: Ends) -> Screen? {
   // Scrolling visits every row, so it waits until it can take a fifth of them.
   last_row = Int(reach) + reach / 4
-  var screen = Screen {}, previous_at = 0, at = 0, has_scrolled = false
-  while at < output.size {
-    (command, size) = first_command(output[at..], output[previous_at..at])
+  var screen = Screen {}, reader = CommandReader(output), has_scrolled = false
+  while not reader.is_done() {
+    command = reader.next()
     if has_scrolled and screen.passes_top(command) { return none }
 
     screen.run(command)
-    (previous_at, at) = (at, at + size)
     if screen.row > last_row {
       screen.scroll(screen.row - reach, edit ends)
       has_scrolled = true

@@ -8,6 +8,7 @@ import ./line { Line }
 import ./printable { Printable, SpacingChar }
 import ./row { Row }
 import ./style { Style, plain }
+import ./written_rows { WrittenRows }
 
 const tab_width = 8
 
@@ -25,18 +26,12 @@ pub type Screen {
   row: Size = 0,
   column: Size = 0,
   style: Style = plain,
-  // Which of the first `listed_count` rows aren't new, so that erasing below visits only those. The
-  // rest are listed at the next such erasure, and a log without one pays nothing.
-  written: Heap<Size> = Heap(),
-  listed_count: Size = 0,
+  written: WrittenRows = WrittenRows(),
   // Every row borrows this to settle, and leaves it empty. But its form lasts: it has flags until a
   // command `needs_ranges`, and ranges for the rest of the log.
   covered: ColumnSet = ColumnSet(),
 } where row < rows.size
-  claim is_heap(@written.items(), is_below)
-  claim every row in @written.items() { row < @rows.size }
-  claim @listed_count <= @rows.size
-  claim every row in 0..@listed_count { @rows[row].is_new() or @written.items().has(row) }
+  claim @written.tracks(@rows)
 
 // Returns the screen as it is once all of the output has been sent to it.
 pub fn Screen.after(output: [u8]) -> Screen {
@@ -80,8 +75,7 @@ fn Screen.scroll(edit self, count: Size, edit ends: Ends) {
   claim @row == old @row - count and @column == old @column and @style == old @style
 
   @row -= count
-  @listed_count = 0
-  @written.clear()
+  @written.reset()
   for at in 0..count {
     ends.add(replace(edit @rows[at], Row()).finish(edit @covered))
   }
@@ -164,7 +158,7 @@ inline fn Screen.run(edit self, take command: Command) {
     }
     :erase_below => {
       @rows[@row].erase_all_but(spared_by(:to_end, @column))
-      @clear_rows_below()
+      @written.erase_below(@row, edit @rows)
     }
     :discard => {}
   }
@@ -190,35 +184,19 @@ inline fn Screen.needs_ranges(self, command: Command) -> Bool {
 fn Screen.print(edit self, take text: Printable) {
   was_new = @rows[@row].is_new()
   @column = @rows[@row].write(@column, text, @style, edit @covered)
-  if @row < @listed_count and was_new and not @rows[@row].is_new() { @written.push(@row, is_below) }
+  if was_new and not @rows[@row].is_new() { @written.add(@row) }
 }
 
 fn Screen.repeat(edit self, char: SpacingChar, count: Size) {
-  was_new = @rows[@row].is_new()
+  // `written` already has this row, since the character was just printed on it.
+  if @rows[@row].is_new() { panic("a repeat follows text on its row") }
   @column = @rows[@row].repeat(@column, char, count, @style, edit @covered)
-  if @row < @listed_count and was_new and not @rows[@row].is_new() { @written.push(@row, is_below) }
 }
 
 inline fn Screen.feed_line(edit self) {
   if @row + 1 == @rows.size { @rows.push(Row()) }
   @row += 1
 }
-
-fn Screen.clear_rows_below(edit self) {
-  claim every row in @row + 1..@rows.size { @rows[row].is_new() }
-
-  for row in @listed_count..@rows.size {
-    if not @rows[row].is_new() { @written.push(row, is_below) }
-  }
-
-  @listed_count = @rows.size
-  while @written.peek() is some(lowest) and lowest > @row {
-    @rows[lowest] = Row()
-    @written.pop(is_below)
-  }
-}
-
-fn is_below(row: Size, other: Size) -> Bool { row > other }
 
 fn Screen.move_toward(edit self, column: Int) {
   require column >= 0

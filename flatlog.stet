@@ -6,7 +6,7 @@ must only panic explicitly
 import ./src/display { displays, line_cells }
 import ./src/ends { Ends }
 import ./src/html
-import ./src/line { Line, Span }
+import ./src/line { KeptLines, Line, Span }
 import ./src/page { line_marks, renders }
 import ./src/reader { ends_unstyled }
 import ./src/row { repeat_stop }
@@ -31,9 +31,7 @@ export fn flatten(captured: [u8], max_bytes: u64) -> Log {
   claim result.lines.sum(line => line.spans.sum(span => span.text.size) + 1) <= max_bytes
   claim terminates
 
-  (lines, omitted_line_count) = Screen.after(captured).into_lines(as_limit(max_bytes))
-  line_count_before_cut = lines.size
-  Log { lines, line_count_before_cut, omitted_line_count }
+  Log.of(Screen.after(captured).into_lines(as_limit(max_bytes)))
 }
 
 // Flattens as `flatten` does, but if the text takes more than `max_bytes`, cuts lines out of its
@@ -63,8 +61,12 @@ fn keep_ends(captured: [u8], max_bytes: Size, share: Size, reach: u16) -> Log {
     Screen.after(captured).finish(edit ends)
   }
 
-  (lines, line_count_before_cut, omitted_line_count) = ends.into_lines()
-  Log { lines, line_count_before_cut, omitted_line_count }
+  Log.of(ends.into_lines())
+}
+
+fn Log.of(take kept: KeptLines) -> Log {
+  KeptLines { lines, count_before_cut, omitted_count } = take kept
+  Log { lines, line_count_before_cut: count_before_cut, omitted_line_count: omitted_count }
 }
 
 // No machine can hold this much text. A line whose repeats were stopped is longer still, so it's

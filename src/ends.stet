@@ -2,7 +2,7 @@
 // that would be kept if the log ended there.
 
 import ./finished_row { FinishedRow }
-import ./line { Line }
+import ./line { KeptLines, Line }
 
 // No row becomes a line until the log is over. Filling the gaps of one that isn't kept after all
 // could take far more time and memory than reading the log does.
@@ -64,18 +64,17 @@ pub fn Ends.add(edit self, take row: FinishedRow) {
   }
 }
 
-// Returns the kept lines, how many of them come before the cut, and how many were left out there.
-pub fn Ends.into_lines(take self) -> (List<Line>, Size, Size) {
-  claim result.0.sum(line => line.size()) <= old @max_bytes
+pub fn Ends.into_lines(take self) -> KeptLines {
+  claim result.lines.sum(line => line.size()) <= old @max_bytes
 
   // The lines are those of the first rows and the last, and the rest are counted.
   spec rows = old @rows
-  spec kept = result.0
-  spec cut_start = result.1
-  spec cut_end = result.1 + result.2
-  claim cut_start <= kept.size and kept.size + result.2 == rows.size
+  spec kept = result.lines
+  spec cut_start = result.count_before_cut
+  spec cut_end = cut_start + result.omitted_count
+  claim cut_start <= kept.size and kept.size + result.omitted_count == rows.size
   claim every at, line in kept {
-    line == rows[if at < cut_start { at } else { at + result.2 }].into_line()
+    line == rows[if at < cut_start { at } else { at + result.omitted_count }].into_line()
   }
 
   // Nothing is left out of a log that fits.
@@ -103,6 +102,6 @@ pub fn Ends.into_lines(take self) -> (List<Line>, Size, Size) {
     lines.push(row.into_line())
   }
 
-  cut = if omitted_count == 0 { lines.size } else { before_end }
-  (lines, cut, omitted_count)
+  count_before_cut = if omitted_count == 0 { lines.size } else { before_end }
+  KeptLines { lines, count_before_cut, omitted_count }
 }

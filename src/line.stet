@@ -1,4 +1,4 @@
-// A finished line of the log.
+// The finished lines of the log.
 
 import ./printable { Printable, is_printable }
 import ./style { Style }
@@ -27,3 +27,6 @@ pub inline fn Line.add(edit self, take more: Printable, style: Style) {
     @spans.push(Span { text: more.text, style })
   }
 }
+
+// The lines that fit in the caller's limit. All that were left out came from one place, the cut.
+pub data KeptLines { lines: List<Line>, count_before_cut: Size, omitted_count: Size }

@@ -4,7 +4,7 @@ import unicode
 import ./columns { ColumnSet, Columns, all_columns, no_columns, right_of }
 import ./commands { Command, CommandReader, Erasure }
 import ./ends { Ends }
-import ./line { Line }
+import ./line { KeptLines, Line }
 import ./printable { Printable, SpacingChar }
 import ./row { Row }
 import ./style { Style, plain }
@@ -222,9 +222,9 @@ fn Screen.into_rows(take self) -> (List<Row>, ColumnSet) {
   (rows, covered)
 }
 
-// Returns the first lines that fit in `max_bytes`, and the number of lines after those.
-pub fn Screen.into_lines(take self, max_bytes: Size) -> (List<Line>, Size) {
-  claim result.0.sum(line => line.size()) <= max_bytes
+// Returns the first lines that fit in `max_bytes`, so the cut is at their end.
+pub fn Screen.into_lines(take self, max_bytes: Size) -> KeptLines {
+  claim result.lines.sum(line => line.size()) <= max_bytes
 
   var (rows, covered) = @into_rows()
   line_count = rows.size
@@ -237,7 +237,8 @@ pub fn Screen.into_lines(take self, max_bytes: Size) -> (List<Line>, Size) {
   }
 
   omitted_count = line_count - lines.size
-  (lines, omitted_count)
+  count_before_cut = lines.size
+  KeptLines { lines, count_before_cut, omitted_count }
 }
 
 // Gives `ends` each of the log's lines that's on the screen.

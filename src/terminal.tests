@@ -5,7 +5,7 @@ fn reads_back(style: Style) -> Bool {
   var line = Line()
   line.add(Printable.of("x"), style)
   line.add(Printable.of("y"), plain)
-  Screen.after(write([line])).into_lines(100).0 == [line]
+  Screen.after(write([line])).into_lines(100).lines == [line]
 }
 
 test "any style reads back" (style: Style) { expect reads_back(style) }

@@ -52,10 +52,8 @@ pub fn Row.write(
   end = right_of(column, text.width())
   if end == column { return end }
 
-  @push(
-    Stroke { columns: Columns { start: column, end }, content: :text(text, style) },
-    edit covered,
-  )
+  columns = Columns { start: column, end }
+  @push(Stroke { columns, content: :text(text, style) }, edit covered)
   end
 }
 
@@ -79,11 +77,8 @@ pub fn Row.repeat(
   }
 
   // The last copy is the newest character, so it has to be text.
-  text = Printable.of("{char}")
-  @push(
-    Stroke { columns: Columns { start: run.end, end }, content: :text(text, style) },
-    edit covered,
-  )
+  columns = Columns { start: run.end, end }
+  @push(Stroke { columns, content: :text(Printable.of("{char}"), style) }, edit covered)
   end
 }
 

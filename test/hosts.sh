@@ -2,8 +2,11 @@
 # Builds the library for C, and runs the C tests and the sample caller. It runs in the package's folder.
 set -eu
 
+# Prints README.md's block of code in a language.
+readme_block() { sed -n '/^```'"$1"'$/,/^```$/p' README.md | grep -v '^```'; }
+
 stet build --lib c flatlog.stet -o dist/c
-sed -n '/^```c$/,/^```$/p' README.md | grep -v '^```' > dist/c/readme_example.c
+readme_block c > dist/c/readme_example.c
 
 # Usage: compile PROGRAM SOURCES_AND_FLAGS...
 compile() {
@@ -36,6 +39,9 @@ expect() {
     exit 1
   fi
 }
+
+# README.md's first example prints what it shows.
+expect 0 "$(readme_block html)" sh -ec "$(readme_block sh)"
 
 # Runs the sample caller on two green lines, and leaves out what it says on standard error.
 excerpt_of_sample() { printf '\033[32mone\n 5%%\r\033[Ktwo & three\n' | dist/excerpt "$@" 2>/dev/null; }

@@ -59,7 +59,8 @@ Columns count from 1 here.
 - A sequence that's cut off is discarded. A control in the middle of a sequence cuts it off, so a NUL
   inside `ESC[31m` leaves the rest as text.
 - A control string that `ESC \` doesn't close ends at a bell, or is taken to be cut off at a newline, a
-  form feed or a vertical tab, whichever comes first.
+  form feed or a vertical tab, whichever comes first. But if the next escape is a stray `ESC \`, that
+  closes it, and the lines in between are lost.
 - `ESC]P` begins a control string unless seven hexadecimal digits follow it, in either case.
 
 ### Styles and excerpts

@@ -3,7 +3,7 @@
 
 import ./line { Line }
 import ./printable { Printable }
-import ./stroke { Stroke }
+import ./stroke { Stroke, copy_count }
 import ./style { plain }
 
 pub type FinishedRow {
@@ -28,7 +28,12 @@ pub fn FinishedRow.new(take strokes: List<Stroke>) -> FinishedRow {
   for at, stroke in strokes {
     invariant size == line_size(strokes[..at]) and column == end_column(strokes[..at])
 
-    size = Size.of(size + stroke.gap_after(column) + stroke.spelled_size())
+    text_size = match stroke.content {
+      :text(_, _) | :blank => stroke.stored_size()
+      :run(char, _) => char.utf8_size() * copy_count(char, stroke.columns)
+    }
+
+    size = Size.of(size + stroke.gap_after(column) + text_size)
       else panic("no log is long enough for a line of 2^56 bytes")
     column = stroke.columns.end
   }

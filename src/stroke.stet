@@ -30,7 +30,7 @@ pub fn Stroke.stored_size(self) -> Size {
 }
 
 // The bytes of text that it adds to a line.
-pub fn Stroke.spelled_size(self) -> Int {
+pub spec fn Stroke.spelled_size(self) -> Int {
   match @content {
     :text(text, _) => text.text.size
     :run(char, _) => char.utf8_size() * copy_count(char, @columns)
@@ -48,7 +48,8 @@ pub fn Stroke.spell_out(take self, edit line: Line) {
   }
 }
 
-fn copy_count(char: SpacingChar, columns: Columns) -> Size {
+// How many copies a run has.
+pub fn copy_count(char: SpacingChar, columns: Columns) -> Size {
   max(columns.end - columns.start, 0) / unicode.char_width(char)
 }
 
